@@ -1,0 +1,44 @@
+// Shares out a length between the two sides of a split.
+
+import ./geometry { Length, Pixels }
+
+// How the user wants a split divided. Resizing the window leaves it alone, so a window that's
+// shrunk and grown again looks as it did.
+pub data Ratio { first: Pixels, second: Pixels } where first + second > 0
+
+pub data Shares { first: Pixels, divider: Pixels, second: Pixels }
+
+// Divides `length` as near to `ratio` as the two sides' minimums allow. If it's too short for them,
+// they fall short in proportion.
+pub fn divide(
+  length: Pixels,
+  thickness: Pixels,
+  ratio: Ratio,
+  minimums: (Length, Length),
+) -> Shares {
+  spec needed = minimums.0 + thickness + minimums.1
+
+  claim result.first + result.divider + result.second == length
+  claim result.divider == min(thickness, length)
+  claim if length >= needed { result.first >= minimums.0 and result.second >= minimums.1 }
+
+  // Neither side has pixels to spare while the other is short of them.
+  claim if length <= needed { result.first <= minimums.0 and result.second <= minimums.1 }
+
+  divider = min(thickness, length)
+  room = length - divider
+  first = if room - minimums.0 >= minimums.1 {
+    portion(room, ratio.first, ratio.second).clamp(minimums.0, room - minimums.1)
+  } else {
+    portion(room, minimums.0, minimums.1)
+  }
+
+  Shares { first, divider, second: room - first }
+}
+
+// Returns the part of `room` that goes with `weight`, rounded down.
+fn portion(room: Pixels, weight: Length, other_weight: Length) -> Pixels {
+  require weight > 0 or other_weight > 0
+
+  Int(i128(room) * weight / (i128(weight) + other_weight))
+}
