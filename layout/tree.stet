@@ -1,0 +1,139 @@
+// Where each pane belongs. A closed pane stays in this tree, and that's how its place is
+// remembered.
+
+import ./geometry { Axis }
+import ./share { Ratio }
+
+// The host chooses these, and any number will do.
+pub type PaneId = Int
+
+// A layout never gives the same id to two dividers.
+pub type DividerId = Int
+
+pub type Side = left | right | top | bottom
+
+pub data Beside { pane: PaneId, side: Side }
+
+// Where to dock a pane. A group is named by any of its tabs, even the one that's being moved.
+pub type Drop =
+  // Along a whole edge of the window, taking a quarter of it.
+  | edge(Side)
+  // Next to a group, taking half of its space.
+  | beside(Beside)
+  // In this pane's group, as the last tab.
+  | into(PaneId)
+  // In this pane's group, as the tab before it.
+  | before(PaneId)
+
+pub fn Drop.target(self) -> PaneId? {
+  match self {
+    :edge(_) => none
+    :beside(beside) => beside.pane
+    :into(pane) | :before(pane) => pane
+  }
+}
+
+// A group with no tabs is the empty tree, and is never a side of a split.
+pub type Tree = group(List<PaneId>) | split(Split)
+
+pub data Split { divider: DividerId, axis: Axis, ratio: Ratio, first: Tree, second: Tree }
+
+// How many times a pane is in a tree.
+pub spec fn places(tree: Tree, pane: PaneId) -> Int {
+  claim result >= 0
+
+  match tree {
+    :group(tabs) => tabs.count_of(pane)
+    :split(split) => places(split.first, pane) + places(split.second, pane)
+  }
+}
+
+pub fn without(tree: Tree, pane: PaneId) -> Tree {
+  claim every id: PaneId {
+    places(result, id) == if id == pane { 0 } else { places(tree, id) }
+  }
+
+  match tree {
+    :group(tabs) => :group(other_tabs(tabs, pane))
+    :split(split) => join(Split {
+      ..split,
+      first: without(split.first, pane),
+      second: without(split.second, pane),
+    })
+  }
+}
+
+// Returns the tree with `pane` at `drop` and nowhere else. If that takes a new split, it gets the
+// id `divider`.
+pub fn docked(tree: Tree, pane: PaneId, drop: Drop, divider: DividerId) -> Tree {
+  claim every id: PaneId { id == pane or places(result, id) == places(tree, id) }
+  claim if drop.target() is none { places(result, pane) == 1 }
+  claim if drop.target() is some(target) and places(tree, target) <= 1 {
+    places(result, pane) == places(tree, target)
+  }
+
+  if drop is :edge(side) { return attach(without(tree, pane), pane, side, 4, divider) }
+
+  // The pane leaves and arrives in one pass, since it may itself be what names the target.
+  match tree {
+    :group(tabs) => docked_in_group(tabs, pane, drop, divider)
+    :split(split) => {
+      first = docked(split.first, pane, drop, divider)
+      second = docked(split.second, pane, drop, divider)
+      join(Split { ..split, first, second })
+    }
+  }
+}
+
+fn docked_in_group(tabs: [PaneId], pane: PaneId, drop: Drop, divider: DividerId) -> Tree {
+  match drop {
+    :beside(beside) if tabs.has(beside.pane) =>
+      attach(:group(other_tabs(tabs, pane)), pane, beside.side, 2, divider)
+    :into(target) if tabs.has(target) => :group(other_tabs(tabs, pane) + [pane])
+    :before(target) if tabs.find(target) is some(at) =>
+      :group(other_tabs(tabs[..at], pane) + [pane] + other_tabs(tabs[at..], pane))
+    else => :group(other_tabs(tabs, pane))
+  }
+}
+
+fn other_tabs(tabs: [PaneId], pane: PaneId) -> List<PaneId> {
+  claim every id: PaneId {
+    result.count_of(id) == if id == pane { 0 } else { tabs.count_of(id) }
+  }
+
+  tabs.filter(tab => tab != pane)
+}
+
+// Puts a pane on one side of a tree, with one of `parts` equal parts of the space.
+fn attach(take tree: Tree, pane: PaneId, side: Side, parts: u8, divider: DividerId) -> Tree {
+  require parts > 0
+
+  axis: Axis = if side is :left | :right { :horizontal } else { :vertical }
+  group: Tree = :group([pane])
+  join(
+    if side is :left | :top {
+      Split {
+        divider,
+        axis,
+        ratio: Ratio { first: 1, second: parts - 1 },
+        first: group,
+        second: tree,
+      }
+    } else {
+      Split {
+        divider,
+        axis,
+        ratio: Ratio { first: parts - 1, second: 1 },
+        first: tree,
+        second: group,
+      }
+    }
+  )
+}
+
+// A split with an empty side is pointless, so its other side takes its place.
+fn join(take split: Split) -> Tree {
+  if split.first is :group([]) { return split.second }
+  if split.second is :group([]) { return split.first }
+  :split(split)
+}
