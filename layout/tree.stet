@@ -2,10 +2,8 @@
 // remembered.
 
 import ./geometry { Axis }
+import ./pane { PaneId }
 import ./share { Ratio }
-
-// The host chooses these, and any number will do.
-pub type PaneId = Int
 
 // A layout never gives the same id to two dividers.
 pub type DividerId = Int

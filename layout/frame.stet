@@ -1,0 +1,70 @@
+// The rectangles that the host draws.
+
+import ./geometry { Axis, Extent, Rect }
+import ./pane { PaneId, Panes, find }
+import ./tree { DividerId }
+import ./visible { Node, appearances }
+
+// One or more open panes that share a rectangle. `front` is the tab to show in it.
+pub data Group { rect: Rect, tabs: List<PaneId>, front: PaneId }
+
+// `axis` is the way that it moves, so a `horizontal` one is an upright bar.
+pub data Divider { id: DividerId, axis: Axis, rect: Rect }
+
+pub data Frame {
+  groups: List<Group>,
+  dividers: List<Divider>,
+  // The smallest window in which all of these groups' panes have their minimums.
+  minimum: Extent,
+}
+
+pub spec fn has_pixel(rect: Rect, x: Int, y: Int) -> Bool {
+  rect.x <= x < rect.x + rect.width and rect.y <= y < rect.y + rect.height
+}
+
+// How many groups and dividers have the pixel at `x`, `y`.
+pub spec fn layers(frame: Frame, x: Int, y: Int) -> Int {
+  frame.groups.count(group => has_pixel(group.rect, x, y))
+    + frame.dividers.count(divider => has_pixel(divider.rect, x, y))
+}
+
+// How many times a pane is a tab in a frame.
+pub spec fn times_shown(frame: Frame, pane: PaneId) -> Int {
+  frame.groups.sum(group => group.tabs.count_of(pane))
+}
+
+pub fn lay_out(root: Node?, window: Rect, panes: Panes) -> Frame {
+  var frame = Frame { groups: [], dividers: [], minimum: Extent { width: 0, height: 0 } }
+  if root is some(node) {
+    frame.minimum = node.minimum()
+    frame.place(node, window, panes)
+  }
+
+  frame
+}
+
+fn Frame.place(edit self, node: Node, rect: Rect, panes: Panes) {
+  claim every x: Int, y: Int {
+    layers(self, x, y) == layers(old self, x, y) + if has_pixel(rect, x, y) { 1 } else { 0 }
+  }
+
+  claim every id: PaneId {
+    times_shown(self, id) == times_shown(old self, id) + appearances(node, id)
+  }
+
+  claim @groups.size - @dividers.size == old (@groups.size - @dividers.size) + 1
+  claim @minimum == old @minimum
+
+  match node {
+    :leaf(leaf) => {
+      front = leaf.tabs.max_by(tab => find(panes, tab).selected_at) else panic("a leaf has a tab")
+      @groups.push(Group { rect, tabs: leaf.tabs, front })
+    }
+    :branch(branch) => {
+      parts = branch.cut(rect)
+      @place(branch.first, parts.first, panes)
+      @dividers.push(Divider { id: branch.divider, axis: branch.axis, rect: parts.divider })
+      @place(branch.second, parts.second, panes)
+    }
+  }
+}

@@ -1,0 +1,23 @@
+// What's known about each pane, apart from where it belongs.
+
+import ./geometry { Extent }
+
+// The host chooses these, and any number will do.
+pub type PaneId = Int
+
+pub data Pane {
+  minimum: Extent,
+  is_open: Bool = false,
+  // When it was last selected. A group shows the open tab that was selected most recently.
+  selected_at: Int = 0,
+}
+
+pub type Panes = Map<PaneId, Pane>
+
+pub fn find(panes: Panes, id: PaneId) -> Pane {
+  panes.get(id) else panic("every pane in the tree has been added")
+}
+
+pub spec fn is_open(panes: Panes, id: PaneId) -> Bool {
+  panes.get(id) is some(pane) and pane.is_open
+}
