@@ -1,1 +1,134 @@
 // Lays out dockable panes for a program in C, which keeps the windows and the mouse.
+
+// A panic would end the host's process, so each index and sum is proved to be in range.
+must only panic explicitly
+
+import ./layout/frame { Frame, has_pixel, lay_out, layers, times_shown }
+import ./layout/geometry { Extent, Pixels, Rect }
+import ./layout/pane { Pane, PaneId, Panes, find }
+import ./layout/tree { DividerId, Drop, Tree, docked, places, without }
+import ./layout/visible { Node, open_part }
+
+// Why a request was refused. A refused request changes nothing.
+pub type Problem =
+  // A size is negative, or above `max_pixels`.
+  | bad_size
+  // No pane has this id.
+  | unknown_pane
+  // A pane already has this id.
+  | duplicate_pane
+  // The request needs a pane to be open.
+  | closed_pane
+
+// The panes of one window.
+pub type Layout {
+  window: Rect,
+  divider_thickness: Pixels,
+  panes: Panes = Map(),
+  tree: Tree = :group([]),
+  next_divider: DividerId = 0,
+  selections: Int = 0,
+}
+  // **No pane is lost.** Each one has exactly one place, whether it's open or closed.
+  claim every id: PaneId {
+    places(@tree, id) == if @panes.has(id) { 1 } else { 0 }
+  }
+
+// Makes a layout that has no panes yet.
+export fn Layout.new(width: Int, height: Int, divider_thickness: Int) -> Layout fails Problem {
+  Layout { window: window_of(width, height), divider_thickness: pixels(divider_thickness) }
+}
+
+// Call this when the window's size changes.
+export fn Layout.resize(edit self, width: Int, height: Int) fails Problem {
+  claim if fails { identical(self, old self) }
+  claim if succeeds { @window.width == width and @window.height == height }
+
+  @window = window_of(width, height)
+}
+
+// Adds a pane, which is closed until it's docked.
+export fn Layout.add(edit self, pane: PaneId, min_width: Int, min_height: Int) fails Problem {
+  claim if fails { identical(self, old self) }
+
+  minimum = Extent { width: pixels(min_width), height: pixels(min_height) }
+  if @panes.has(pane) { fail :duplicate_pane }
+
+  @panes[pane] = Pane { minimum }
+  @tree = docked(@tree, pane, :edge(:right), @next_divider)
+  @next_divider += 1
+}
+
+// Forgets a pane and its place for good, as when it moves to another window.
+export fn Layout.remove(edit self, pane: PaneId) fails Problem {
+  claim if fails { identical(self, old self) }
+
+  _ = @panes.swap_remove(pane) else fail :unknown_pane
+  @tree = without(@tree, pane)
+}
+
+// Changes a pane's minimum size.
+export fn Layout.set_minimum(edit self, pane: PaneId, width: Int, height: Int) fails Problem {
+  claim if fails { identical(self, old self) }
+
+  minimum = Extent { width: pixels(width), height: pixels(height) }
+  edit state = @panes.get(pane) else fail :unknown_pane
+  state.minimum = minimum
+}
+
+// Moves a pane to `drop`, opens it and selects it. The pane that `drop` names has to be open.
+export fn Layout.dock(edit self, pane: PaneId, drop: Drop) fails Problem {
+  claim if fails { identical(self, old self) }
+
+  if drop.target() is some(target) { @check_open(target) }
+  edit state = @panes.get(pane) else fail :unknown_pane
+  state.is_open = true
+  @tree = docked(@tree, pane, drop, @next_divider)
+  @next_divider += 1
+  @select(pane)
+}
+
+// Brings an open pane to the front of its group.
+export fn Layout.select(edit self, pane: PaneId) fails Problem {
+  claim if fails { identical(self, old self) }
+
+  @check_open(pane)
+  @selections += 1
+  @panes[pane] = Pane { ..find(@panes, pane), selected_at: @selections }
+}
+
+// Returns what to draw. Free it with `dock_drop_Frame`.
+export fn Layout.frame(self) -> Frame {
+  // **No gaps and no overlaps.**
+  claim if result.groups.size > 0 {
+    every x: Int, y: Int {
+      layers(result, x, y) == if has_pixel(@window, x, y) { 1 } else { 0 }
+    }
+  }
+
+  // **No pane is lost or shown twice,** and there's no divider to spare.
+  claim every id: PaneId {
+    times_shown(result, id) == if @is_open(id) { 1 } else { 0 }
+  }
+
+  claim result.dividers.size == max(result.groups.size - 1, 0)
+
+  lay_out(@on_screen(), @window, @panes)
+}
+
+// A pane that was never added isn't open.
+export fn Layout.is_open(self, pane: PaneId) -> Bool { @panes.get(pane)?.is_open else false }
+
+fn Layout.on_screen(self) -> Node? { open_part(@tree, @panes, @divider_thickness) }
+
+fn Layout.check_open(self, pane: PaneId) fails Problem {
+  if not @panes.has(pane) { fail :unknown_pane }
+  if not @is_open(pane) { fail :closed_pane }
+}
+
+// The exports take any number and refuse a bad one, since C would abort on a range in a signature.
+fn pixels(size: Int) -> Pixels fails Problem { Pixels.of(size) else fail :bad_size }
+
+fn window_of(width: Int, height: Int) -> Rect fails Problem {
+  Rect { x: 0, y: 0, width: pixels(width), height: pixels(height) }
+}

@@ -1,0 +1,84 @@
+import ./layout/geometry { max_pixels }
+import ./layout/tree { Beside, Side }
+
+fn beside(pane: PaneId, side: Side) -> Drop { :beside(Beside { pane, side }) }
+
+// Pane 1 is on the left. On the right, tabs 2 and 3 are above pane 4. Each needs 50 by 20.
+fn workbench() -> Layout {
+  var layout = Layout.new(404, 204, 4)
+  for pane in 1..=4 { layout.add(pane, 50, 20) }
+  layout.dock(1, :edge(:left))
+  layout.dock(2, beside(1, :right))
+  layout.dock(3, :into(2))
+  layout.dock(4, beside(2, :bottom))
+  layout
+}
+
+// Each group's front tab, and its rectangle as x,y widthxheight.
+fn sketch(layout: Layout) -> Text {
+  layout.frame().groups
+    .map(group => {
+      rect = group.rect
+      "{group.front}: {rect.x},{rect.y} {rect.width}x{rect.height}"
+    })
+    .join("; ")
+}
+
+expect sketch(workbench()) == "1: 0,0 200x204; 3: 204,0 200x100; 4: 204,104 200x100"
+
+test "a pane that's added takes no room until it's docked" {
+  var layout = workbench()
+  layout.add(5, 50, 20)
+  expect layout.frame() == workbench().frame() and not layout.is_open(5)
+  layout.dock(5, :edge(:bottom))
+  expect sketch(layout) == "1: 0,0 200x150; 3: 204,0 200x73; 4: 204,77 200x73; 5: 0,154 404x50"
+}
+
+test "a removed pane's neighbor gets its space, and its id can be used again" {
+  var layout = workbench()
+  layout.remove(4)
+  expect sketch(layout) == "1: 0,0 200x204; 3: 204,0 200x204"
+  layout.add(4, 0, 0)
+}
+
+test "selecting a tab moves nothing" {
+  var layout = workbench()
+  layout.select(2)
+  expect sketch(layout) == "1: 0,0 200x204; 2: 204,0 200x100; 4: 204,104 200x100"
+}
+
+test "a background tab's minimum counts" {
+  var layout = workbench()
+  layout.set_minimum(2, 300, 150)
+  expect sketch(layout) == "1: 0,0 100x204; 3: 104,0 300x150; 4: 104,154 300x50"
+  expect layout.frame().minimum == Extent { width: 354, height: 174 }
+}
+
+test "a window that's shrunk and grown again looks as it did" {
+  var layout = workbench()
+  layout.resize(54, 24)
+  expect sketch(layout) == "1: 0,0 25x24; 3: 29,0 25x10; 4: 29,14 25x10"
+  layout.resize(404, 204)
+  expect layout.frame() == workbench().frame()
+}
+
+test "a size out of range is refused" {
+  var layout = workbench()
+  size = each(-1, max_pixels + 1)
+  expect Layout.new(10, 10, size) fails :bad_size
+  expect layout.resize(10, size) fails :bad_size
+  expect layout.add(5, size, 10) fails :bad_size
+  expect layout.set_minimum(1, 10, size) fails :bad_size
+}
+
+test "a request has to name the right panes" {
+  var layout = workbench()
+  layout.add(5, 0, 0)
+  expect layout.add(5, 0, 0) fails :duplicate_pane
+  expect layout.remove(9) fails :unknown_pane
+  expect layout.set_minimum(9, 0, 0) fails :unknown_pane
+  expect layout.dock(9, :into(1)) fails :unknown_pane
+  expect layout.dock(1, :into(9)) fails :unknown_pane
+  expect layout.dock(1, :into(5)) fails :closed_pane
+  expect layout.select(5) fails :closed_pane
+}
