@@ -3,11 +3,11 @@
 // A panic would end the host's process, so each index and sum is proved to be in range.
 must only panic explicitly
 
-import ./layout/frame { Frame, has_pixel, lay_out, layers, times_shown }
-import ./layout/geometry { Extent, Pixels, Rect }
+import ./layout/frame { Frame, has_pixel, keeps_minimums, lay_out, layers, times_shown }
+import ./layout/geometry { Axis, Extent, Pixels, Rect }
 import ./layout/pane { Pane, PaneId, Panes, find }
 import ./layout/tree { DividerId, Drop, Tree, docked, places, without }
-import ./layout/visible { Node, open_part }
+import ./layout/visible { Node, could_fit, minimum_is_needed, open_part }
 
 // Why a request was refused. A refused request changes nothing.
 pub type Problem =
@@ -113,7 +113,37 @@ export fn Layout.frame(self) -> Frame {
 
   claim result.dividers.size == max(result.groups.size - 1, 0)
 
-  lay_out(@on_screen(), @window, @panes)
+  // **No pane is squeezed without need.** `result.minimum` is enough, and so is any window in which
+  // some choice of the dividers' positions would give each pane its minimum.
+  claim every axis: Axis {
+    if @window.length(axis) >= result.minimum.along(axis) {
+      keeps_minimums(result.groups, axis, @panes)
+    }
+  }
+
+  claim if @on_screen() is some(root) {
+    every axis: Axis {
+      if could_fit(root, @window.length(axis), axis, @panes) {
+        keeps_minimums(result.groups, axis, @panes)
+      }
+    }
+  }
+
+  root = @on_screen()
+  prove if root is some(node) {
+    every axis: Axis {
+      if could_fit(node, @window.length(axis), axis, @panes) {
+        @window.length(axis) >= node.minimum().along(axis)
+      }
+    }
+  } by {
+    if root is some(node) {
+      minimum_is_needed(node, @window.width, :horizontal, @panes)
+      minimum_is_needed(node, @window.height, :vertical, @panes)
+    }
+  }
+
+  lay_out(root, @window, @panes)
 }
 
 // A pane that was never added isn't open.

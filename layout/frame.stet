@@ -1,9 +1,9 @@
 // The rectangles that the host draws.
 
 import ./geometry { Axis, Extent, Rect }
-import ./pane { PaneId, Panes, find }
+import ./pane { PaneId, Panes, find, has_room }
 import ./tree { DividerId }
-import ./visible { Node, appearances }
+import ./visible { Node, appearances, is_measured }
 
 // One or more open panes that share a rectangle. `front` is the tab to show in it.
 pub data Group { rect: Rect, tabs: List<PaneId>, front: PaneId }
@@ -33,6 +33,11 @@ pub spec fn times_shown(frame: Frame, pane: PaneId) -> Int {
   frame.groups.sum(group => group.tabs.count_of(pane))
 }
 
+// Whether every tab of every group has at least its pane's minimum.
+pub spec fn keeps_minimums(groups: [Group], axis: Axis, panes: Panes) -> Bool {
+  every group in groups { has_room(group.rect.length(axis), axis, group.tabs, panes) }
+}
+
 pub fn lay_out(root: Node?, window: Rect, panes: Panes) -> Frame {
   var frame = Frame { groups: [], dividers: [], minimum: Extent { width: 0, height: 0 } }
   if root is some(node) {
@@ -54,6 +59,11 @@ fn Frame.place(edit self, node: Node, rect: Rect, panes: Panes) {
 
   claim @groups.size - @dividers.size == old (@groups.size - @dividers.size) + 1
   claim @minimum == old @minimum
+  claim every axis: Axis {
+    if is_measured(node, axis, panes) and rect.length(axis) >= node.minimum().along(axis) {
+      if keeps_minimums(old @groups, axis, panes) { keeps_minimums(@groups, axis, panes) }
+    }
+  }
 
   match node {
     :leaf(leaf) => {

@@ -1,6 +1,6 @@
 // What's known about each pane, apart from where it belongs.
 
-import ./geometry { Extent }
+import ./geometry { Axis, Extent }
 
 // The host chooses these, and any number will do.
 pub type PaneId = Int
@@ -20,4 +20,13 @@ pub fn find(panes: Panes, id: PaneId) -> Pane {
 
 pub spec fn is_open(panes: Panes, id: PaneId) -> Bool {
   panes.get(id) is some(pane) and pane.is_open
+}
+
+pub spec fn minimum_of(panes: Panes, id: PaneId, axis: Axis) -> Int {
+  if panes.get(id) is some(pane) { pane.minimum.along(axis) } else { 0 }
+}
+
+// Whether `length` is enough for each of these tabs.
+pub spec fn has_room(length: Int, axis: Axis, tabs: [PaneId], panes: Panes) -> Bool {
+  every tab in tabs { length >= minimum_of(panes, tab, axis) }
 }

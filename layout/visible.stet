@@ -1,8 +1,8 @@
 // The part of the tree that's on screen, with the size that each part of it needs. It has no closed
 // panes, and so no split that has only closed panes on one side.
 
-import ./geometry { Axis, Extent, Pixels, Rect }
-import ./pane { PaneId, Panes, find, is_open }
+import ./geometry { Axis, Extent, Length, Pixels, Rect }
+import ./pane { PaneId, Panes, find, has_room, is_open, minimum_of }
 import ./share { Ratio, divide }
 import ./tree { DividerId, Tree, places }
 
@@ -35,11 +35,73 @@ pub spec fn appearances(node: Node, pane: PaneId) -> Int {
   }
 }
 
+// Whether the panes could all have their minimums in `length`, with the dividers in just the right
+// places. It takes no notice of the minimums that the nodes store.
+pub spec fn could_fit(node: Node, length: Int, axis: Axis, panes: Panes) -> Bool {
+  match node {
+    :leaf(leaf) => has_room(length, axis, leaf.tabs, panes)
+    :branch(branch) if branch.axis == axis => any first: Length {
+      could_fit(branch.first, first, axis, panes)
+        and could_fit(branch.second, length - first - branch.thickness, axis, panes)
+    }
+    :branch(branch) =>
+      could_fit(branch.first, length, axis, panes) and could_fit(branch.second, length, axis, panes)
+  }
+}
+
+// Whether the minimum that each node stores is just what its panes and dividers need.
+pub spec fn is_measured(node: Node, axis: Axis, panes: Panes) -> Bool {
+  length = node.minimum().along(axis)
+  match node {
+    :leaf(leaf) => has_room(length, axis, leaf.tabs, panes)
+      and any tab in leaf.tabs { length == minimum_of(panes, tab, axis) }
+    :branch(branch) => {
+      first = branch.first.minimum().along(axis)
+      second = branch.second.minimum().along(axis)
+      is_measured(branch.first, axis, panes)
+        and is_measured(branch.second, axis, panes)
+        and length
+          == if branch.axis == axis {
+            first + branch.thickness + second
+          } else {
+            max(first, second)
+          }
+    }
+  }
+}
+
+// A stored minimum is no larger than it has to be.
+pub proof fn minimum_is_needed(node: Node, length: Int, axis: Axis, panes: Panes) {
+  claim if is_measured(node, axis, panes) and could_fit(node, length, axis, panes) {
+    length >= node.minimum().along(axis)
+  }
+
+  if node is :branch(branch) {
+    prove every first: Length {
+      if is_measured(node, axis, panes)
+          and could_fit(branch.first, first, axis, panes)
+          and could_fit(branch.second, length - first - branch.thickness, axis, panes) {
+        length >= node.minimum().along(axis)
+      }
+    } by {
+      minimum_is_needed(branch.first, first, axis, panes)
+      minimum_is_needed(branch.second, length - first - branch.thickness, axis, panes)
+    }
+
+    minimum_is_needed(branch.first, length, axis, panes)
+    minimum_is_needed(branch.second, length, axis, panes)
+  }
+}
+
 // Returns none if no pane is open.
 pub fn open_part(tree: Tree, panes: Panes, thickness: Pixels) -> Node? {
   claim every id: PaneId {
     (if result is some(node) { appearances(node, id) } else { 0 })
       == if is_open(panes, id) { places(tree, id) } else { 0 }
+  }
+
+  claim if result is some(node) {
+    every axis: Axis { is_measured(node, axis, panes) }
   }
 
   match tree {
