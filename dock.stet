@@ -47,7 +47,7 @@ export fn Layout.resize(edit self, width: Int, height: Int) fails Problem {
   @window = window_of(width, height)
 }
 
-// Adds a pane, which is closed until it's docked.
+// Adds a pane, which is closed until it's docked. Until then it belongs at the window's right edge.
 export fn Layout.add(edit self, pane: PaneId, min_width: Int, min_height: Int) fails Problem {
   claim if fails { identical(self, old self) }
 
@@ -81,11 +81,31 @@ export fn Layout.dock(edit self, pane: PaneId, drop: Drop) fails Problem {
   claim if fails { identical(self, old self) }
 
   if drop.target() is some(target) { @check_open(target) }
-  edit state = @panes.get(pane) else fail :unknown_pane
-  state.is_open = true
+  @set_open(pane, true)
   @tree = docked(@tree, pane, drop, @next_divider)
   @next_divider += 1
   @select(pane)
+}
+
+// Hides a pane, and gives its space to its neighbors. It's fine if it's closed already.
+export fn Layout.close(edit self, pane: PaneId) fails Problem {
+  claim fails == not (old @panes).has(pane)
+  claim if fails { identical(self, old self) }
+  claim every id: PaneId { @is_open(id) == (id != pane and (old self).is_open(id)) }
+
+  @set_open(pane, false)
+}
+
+// Puts a closed pane back where it belongs. A tab that was in the background goes back there, so
+// to be sure that the user sees it, call `select` next. It's fine if it's open already.
+export fn Layout.reopen(edit self, pane: PaneId) fails Problem {
+  claim fails == not (old @panes).has(pane)
+  claim if fails { identical(self, old self) }
+  claim if succeeds {
+    every id: PaneId { @is_open(id) == (id == pane or (old self).is_open(id)) }
+  }
+
+  @set_open(pane, true)
 }
 
 // Brings an open pane to the front of its group.
@@ -150,6 +170,11 @@ export fn Layout.frame(self) -> Frame {
 export fn Layout.is_open(self, pane: PaneId) -> Bool { @panes.get(pane)?.is_open else false }
 
 fn Layout.on_screen(self) -> Node? { open_part(@tree, @panes, @divider_thickness) }
+
+fn Layout.set_open(edit self, pane: PaneId, is_open: Bool) fails Problem {
+  edit state = @panes.get(pane) else fail :unknown_pane
+  state.is_open = is_open
+}
 
 fn Layout.check_open(self, pane: PaneId) fails Problem {
   if not @panes.has(pane) { fail :unknown_pane }

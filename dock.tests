@@ -82,3 +82,51 @@ test "a request has to name the right panes" {
   expect layout.dock(1, :into(5)) fails :closed_pane
   expect layout.select(5) fails :closed_pane
 }
+
+test "a closed pane's space goes to its neighbor, and its divider goes" {
+  var layout = workbench()
+  layout.close(1)
+  expect sketch(layout) == "3: 0,0 404x100; 4: 0,104 404x100"
+  expect layout.frame().dividers.size == 1
+}
+
+test "closing the front tab shows the one that was selected before it" {
+  var layout = workbench()
+  layout.dock(4, :before(2))
+  layout.select(2)
+  layout.close(2)
+  expect sketch(layout) == "1: 0,0 200x204; 4: 204,0 200x204"
+}
+
+test "closed panes can be reopened in any order" {
+  var layout = workbench(), closed: List<PaneId> = [1, 2, 3, 4]
+  for pane in closed { layout.close(pane) }
+  expect layout.frame().groups.is_empty()
+
+  while not closed.is_empty() { layout.reopen(closed.remove(each(0..closed.size))) }
+  expect layout.frame() == workbench().frame()
+}
+
+test "a closed pane keeps its place when its neighbors leave" {
+  var layout = workbench()
+  layout.close(4)
+  layout.dock(2, :into(1))
+  layout.remove(3)
+  expect sketch(layout) == "2: 0,0 404x204"
+  layout.reopen(4)
+  expect sketch(layout) == "2: 0,0 200x204; 4: 204,0 200x204"
+}
+
+test "a closed pane that's docked gives up its old place" {
+  var layout = workbench()
+  layout.close(1)
+  layout.dock(1, :into(4))
+  expect sketch(layout) == "3: 0,0 404x100; 1: 0,104 404x100"
+}
+
+test "a pane that was never docked opens at the right edge" {
+  var layout = workbench()
+  layout.add(5, 0, 0)
+  layout.reopen(5)
+  expect sketch(layout).ends_with("5: 304,0 100x204")
+}

@@ -1,0 +1,15 @@
+// Rules that span several of a host's calls. Each function makes those calls, and is proved to
+// return true for every layout.
+
+import ./dock { Layout, Problem }
+import ./layout/pane { PaneId }
+
+// **Closing is safe.** All of the layout is as it was, and not just what's on screen.
+pub fn reopening_undoes_closing(before: Layout, pane: PaneId) -> ProofOnly<Bool> fails Problem {
+  claim if before.is_open(pane) { succeeds and result }
+
+  var layout = copy before
+  layout.close(pane)
+  layout.reopen(pane)
+  proof_only(identical(layout, before))
+}
