@@ -7,7 +7,7 @@ import ./layout/frame { Frame, has_pixel, keeps_minimums, lay_out, layers, times
 import ./layout/geometry { Axis, Extent, Pixels, Rect }
 import ./layout/pane { Pane, PaneId, Panes, find }
 import ./layout/tree { DividerId, Drop, Tree, docked, places, without }
-import ./layout/visible { Node, could_fit, minimum_is_needed, open_part }
+import ./layout/visible { Node, could_fit, leaf_of, minimum_is_needed, open_part }
 
 // Why a request was refused. A refused request changes nothing.
 pub type Problem =
@@ -26,6 +26,8 @@ pub type Layout {
   divider_thickness: Pixels,
   panes: Panes = Map(),
   tree: Tree = :group([]),
+  // It has no effect while its pane is closed, but it's kept so that reopening undoes closing.
+  maximized: PaneId? = none,
   next_divider: DividerId = 0,
   selections: Int = 0,
 }
@@ -65,6 +67,7 @@ export fn Layout.remove(edit self, pane: PaneId) fails Problem {
 
   _ = @panes.swap_remove(pane) else fail :unknown_pane
   @tree = without(@tree, pane)
+  if @maximized == pane { @restore() }
 }
 
 // Changes a pane's minimum size.
@@ -76,7 +79,8 @@ export fn Layout.set_minimum(edit self, pane: PaneId, width: Int, height: Int) f
   state.minimum = minimum
 }
 
-// Moves a pane to `drop`, opens it and selects it. The pane that `drop` names has to be open.
+// Moves a pane to `drop`, opens it and selects it, and restores a pane that's maximized. The pane
+// that `drop` names has to be open.
 export fn Layout.dock(edit self, pane: PaneId, drop: Drop) fails Problem {
   claim if fails { identical(self, old self) }
 
@@ -84,6 +88,7 @@ export fn Layout.dock(edit self, pane: PaneId, drop: Drop) fails Problem {
   @set_open(pane, true)
   @tree = docked(@tree, pane, drop, @next_divider)
   @next_divider += 1
+  @restore()
   @select(pane)
 }
 
@@ -108,13 +113,30 @@ export fn Layout.reopen(edit self, pane: PaneId) fails Problem {
   @set_open(pane, true)
 }
 
-// Brings an open pane to the front of its group.
+// Brings an open pane to the front of its group, and restores any other pane that's maximized.
 export fn Layout.select(edit self, pane: PaneId) fails Problem {
   claim if fails { identical(self, old self) }
 
   @check_open(pane)
   @selections += 1
   @panes[pane] = Pane { ..find(@panes, pane), selected_at: @selections }
+  if @maximized != pane { @restore() }
+}
+
+// Shows an open pane alone, in the whole window. The others stay open behind it.
+export fn Layout.maximize(edit self, pane: PaneId) fails Problem {
+  claim fails == not (old self).is_open(pane)
+  claim if fails { identical(self, old self) } else { @maximized_pane() == pane }
+
+  @check_open(pane)
+  @maximized = pane
+}
+
+// Shows all of the open panes again, after `maximize`.
+export fn Layout.restore(edit self) { @maximized = none }
+
+export fn Layout.maximized_pane(self) -> PaneId? {
+  if @maximized is some(pane) and @is_open(pane) { pane } else { none }
 }
 
 // Returns what to draw. Free it with `dock_drop_Frame`.
@@ -128,7 +150,7 @@ export fn Layout.frame(self) -> Frame {
 
   // **No pane is lost or shown twice,** and there's no divider to spare.
   claim every id: PaneId {
-    times_shown(result, id) == if @is_open(id) { 1 } else { 0 }
+    times_shown(result, id) == if @should_show(id) { 1 } else { 0 }
   }
 
   claim result.dividers.size == max(result.groups.size - 1, 0)
@@ -169,7 +191,14 @@ export fn Layout.frame(self) -> Frame {
 // A pane that was never added isn't open.
 export fn Layout.is_open(self, pane: PaneId) -> Bool { @panes.get(pane)?.is_open else false }
 
-fn Layout.on_screen(self) -> Node? { open_part(@tree, @panes, @divider_thickness) }
+spec fn Layout.should_show(self, pane: PaneId) -> Bool {
+  if @maximized_pane() is some(only) { pane == only } else { @is_open(pane) }
+}
+
+fn Layout.on_screen(self) -> Node? {
+  if @maximized_pane() is some(pane) { return leaf_of([pane], @panes) }
+  open_part(@tree, @panes, @divider_thickness)
+}
 
 fn Layout.set_open(edit self, pane: PaneId, is_open: Bool) fails Problem {
   edit state = @panes.get(pane) else fail :unknown_pane

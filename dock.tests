@@ -130,3 +130,42 @@ test "a pane that was never docked opens at the right edge" {
   layout.reopen(5)
   expect sketch(layout).ends_with("5: 304,0 100x204")
 }
+
+test "a maximized pane is alone in the window until it's restored" {
+  var layout = workbench()
+  layout.maximize(2)
+  layout.resize(300, 100)
+  expect sketch(layout) == "2: 0,0 300x100" and layout.frame().groups[0].tabs == [2]
+
+  layout.resize(404, 204)
+  layout.restore()
+  expect layout.frame() == workbench().frame() and layout.maximized_pane() is none
+}
+
+test "closing a maximized pane shows the others, and reopening it maximizes it again" {
+  var layout = workbench()
+  layout.maximize(1)
+  layout.close(1)
+  expect layout.frame().groups.size == 2 and layout.maximized_pane() is none
+  expect layout.maximize(1) fails :closed_pane
+  layout.reopen(1)
+  expect layout.maximized_pane() == 1
+}
+
+test "docking, or selecting another pane, ends a maximize" {
+  var layout = workbench()
+  layout.maximize(1)
+  layout.select(1)
+  expect layout.maximized_pane() == 1
+  if each(true, false) { layout.select(4) } else { layout.dock(1, :into(4)) }
+  expect layout.maximized_pane() is none
+}
+
+test "a new pane that has a removed one's id isn't maximized" {
+  var layout = workbench()
+  layout.maximize(1)
+  layout.remove(1)
+  layout.add(1, 0, 0)
+  layout.reopen(1)
+  expect layout.maximized_pane() is none
+}

@@ -13,3 +13,14 @@ pub fn reopening_undoes_closing(before: Layout, pane: PaneId) -> ProofOnly<Bool>
   layout.reopen(pane)
   proof_only(identical(layout, before))
 }
+
+// Maximizing a pane disturbs nothing behind it.
+pub fn restoring_undoes_maximizing(before: Layout, pane: PaneId) -> ProofOnly<Bool> fails Problem {
+  claim if before.is_open(pane) { succeeds and result }
+
+  var restored = copy before, layout = copy before
+  restored.restore()
+  layout.maximize(pane)
+  layout.restore()
+  proof_only(identical(layout, restored))
+}

@@ -49,12 +49,17 @@ pub spec fn could_fit(node: Node, length: Int, axis: Axis, panes: Panes) -> Bool
   }
 }
 
+// Whether `length` is the largest of these tabs' minimums.
+spec fn is_largest(length: Int, axis: Axis, tabs: [PaneId], panes: Panes) -> Bool {
+  has_room(length, axis, tabs, panes)
+    and (length == 0 or any tab in tabs { length == minimum_of(panes, tab, axis) })
+}
+
 // Whether the minimum that each node stores is just what its panes and dividers need.
 pub spec fn is_measured(node: Node, axis: Axis, panes: Panes) -> Bool {
   length = node.minimum().along(axis)
   match node {
-    :leaf(leaf) => has_room(length, axis, leaf.tabs, panes)
-      and any tab in leaf.tabs { length == minimum_of(panes, tab, axis) }
+    :leaf(leaf) => is_largest(length, axis, leaf.tabs, panes)
     :branch(branch) => {
       first = branch.first.minimum().along(axis)
       second = branch.second.minimum().along(axis)
@@ -125,10 +130,20 @@ pub fn open_part(tree: Tree, panes: Panes, thickness: Pixels) -> Node? {
 
 // A group has room for each of its tabs, so that selecting one never moves a divider.
 pub fn leaf_of(take tabs: List<PaneId>, panes: Panes) -> Node? {
+  claim if result is some(node) {
+    every axis: Axis { is_measured(node, axis, panes) }
+  }
+
   if tabs.is_empty() { return none }
 
   var minimum = Extent { width: 0, height: 0 }
-  for tab in tabs { minimum = minimum.union(find(panes, tab).minimum) }
+  for at, tab in tabs {
+    invariant is_largest(minimum.width, :horizontal, tabs[..at], panes)
+    invariant is_largest(minimum.height, :vertical, tabs[..at], panes)
+
+    minimum = minimum.union(find(panes, tab).minimum)
+  }
+
   :leaf(Leaf { tabs, minimum })
 }
 
