@@ -20,6 +20,16 @@ pub type Problem =
   // The request needs a pane to be open.
   | closed_pane
 
+// What a drop would do.
+pub data Preview {
+  // Where the dropped pane would be.
+  rect: Rect,
+  // Whether every pane would have its minimum.
+  fits: Bool,
+  // The whole layout, since a drop may move the other panes too.
+  frame: Frame,
+}
+
 // The panes of one window.
 pub type Layout {
   window: Rect,
@@ -90,6 +100,22 @@ export fn Layout.dock(edit self, pane: PaneId, drop: Drop) fails Problem {
   @next_divider += 1
   @restore()
   @select(pane)
+}
+
+// Returns what `dock` would do, or refuses as it would. Free it with `dock_drop_Preview`.
+export fn Layout.preview(self, pane: PaneId, drop: Drop) -> Preview fails Problem {
+  claim if succeeds {
+    any group in result.frame.groups { group.tabs.has(pane) and group.rect == result.rect }
+  }
+
+  var draft = copy self
+  draft.dock(pane, drop)
+  frame = draft.frame()
+  group = frame.groups.first_where(group => group.tabs.has(pane))
+    else panic("a pane is on screen once it's docked")
+
+  fits = @window.width >= frame.minimum.width and @window.height >= frame.minimum.height
+  Preview { rect: group.rect, fits, frame }
 }
 
 // Hides a pane, and gives its space to its neighbors. It's fine if it's closed already.

@@ -169,3 +169,21 @@ test "a new pane that has a removed one's id isn't maximized" {
   layout.reopen(1)
   expect layout.maximized_pane() is none
 }
+
+test "a preview allows for the space that the pane leaves behind" {
+  preview = workbench().preview(1, beside(4, :right))
+  expect preview.rect == Rect { x: 204, y: 104, width: 200, height: 100 } and preview.fits
+  expect preview.frame.groups[0].rect.width == 404
+}
+
+test "a preview says when the window would be too small" {
+  var layout = workbench()
+  layout.add(5, 296, 20)
+  expect layout.preview(5, :edge(:left)).fits
+  layout.set_minimum(5, 297, 20)
+  expect not layout.preview(5, :edge(:left)).fits
+  layout.set_minimum(5, 0, 205)
+  expect not layout.preview(5, :edge(:left)).fits
+}
+
+expect workbench().preview(1, :before(9)) fails :unknown_pane

@@ -3,6 +3,7 @@
 
 import ./dock { Layout, Problem }
 import ./layout/pane { PaneId }
+import ./layout/tree { Drop }
 
 // **Closing is safe.** All of the layout is as it was, and not just what's on screen.
 pub fn reopening_undoes_closing(before: Layout, pane: PaneId) -> ProofOnly<Bool> fails Problem {
@@ -23,4 +24,19 @@ pub fn restoring_undoes_maximizing(before: Layout, pane: PaneId) -> ProofOnly<Bo
   layout.maximize(pane)
   layout.restore()
   proof_only(identical(layout, restored))
+}
+
+// **The preview doesn't lie.** It's refused just when the drop is, and otherwise has the same
+// frame.
+pub fn preview_matches_drop(before: Layout, pane: PaneId, drop: Drop) -> Bool {
+  claim result
+
+  var layout = copy before
+  layout.dock(pane, drop) catch problem {
+    _ = before.preview(pane, drop) catch same { return same == problem }
+    return false
+  }
+
+  preview = before.preview(pane, drop) catch _ { return false }
+  preview.frame == layout.frame()
 }
