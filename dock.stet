@@ -3,6 +3,7 @@
 // A panic would end the host's process, so each index and sum is proved to be in range.
 must only panic explicitly
 
+import ./layout/drag { dragged }
 import ./layout/frame { Frame, has_pixel, keeps_minimums, lay_out, layers, times_shown }
 import ./layout/geometry { Axis, Extent, Pixels, Rect }
 import ./layout/pane { Pane, PaneId, Panes, find }
@@ -19,6 +20,8 @@ pub type Problem =
   | duplicate_pane
   // The request needs a pane to be open.
   | closed_pane
+  // No divider on screen has this id.
+  | unknown_divider
 
 // What a drop would do.
 pub data Preview {
@@ -163,6 +166,19 @@ export fn Layout.restore(edit self) { @maximized = none }
 
 export fn Layout.maximized_pane(self) -> PaneId? {
   if @maximized is some(pane) and @is_open(pane) { pane } else { none }
+}
+
+// Moves a divider so that its left or top edge is as near to `position` as the minimums allow. It
+// pushes other dividers if it has to, and those stay where they're pushed.
+export fn Layout.drag(edit self, divider: DividerId, position: Int) fails Problem {
+  claim if fails { identical(self, old self) }
+
+  root = @on_screen() else fail :unknown_divider
+  ratios = dragged(root, @window, divider, position) else fail :unknown_divider
+  @tree.set_ratios(ratios)
+
+  // A pane that was closed while it was maximized would otherwise reopen on top of this change.
+  @restore()
 }
 
 // Returns what to draw. Free it with `dock_drop_Frame`.

@@ -187,3 +187,93 @@ test "a preview says when the window would be too small" {
 }
 
 expect workbench().preview(1, :before(9)) fails :unknown_pane
+
+// Panes 1 to 4 are side by side, 100 wide, and need 20. They're docked in one of several orders, so
+// that the splits are nested in different ways.
+fn row_of_four() -> Layout {
+  var layout = Layout.new(412, 100, 4)
+  for pane in 1..=4 { layout.add(pane, 20, 20) }
+  docks: List<(PaneId, Drop)> = each(
+    [(1, :edge(:right)), (2, :edge(:right)), (3, :edge(:right)), (4, :edge(:right))],
+    [(4, :edge(:left)), (3, :edge(:left)), (2, :edge(:left)), (1, :edge(:left))],
+    [(1, :edge(:left)), (3, :edge(:right)), (2, beside(1, :right)), (4, beside(3, :right))],
+  )
+
+  for (pane, drop) in docks { layout.dock(pane, drop) }
+  for at in 0..3 { drag_nth(edit layout, at, 100 + 104 * at) }
+  expect widths(layout) == [100, 100, 100, 100]
+  layout
+}
+
+fn drag_nth(edit layout: Layout, at: Int, position: Int) {
+  layout.drag(layout.frame().dividers[at].id, position)
+}
+
+fn widths(layout: Layout) -> List<Int> { layout.frame().groups.map(group => group.rect.width) }
+
+fn widths_after_drag(at: Int, position: Int) -> List<Int> {
+  var layout = row_of_four()
+  drag_nth(edit layout, at, position)
+  widths(layout)
+}
+
+test "a short drag changes only the two panes beside the divider" {
+  expect widths_after_drag(1, 234) == [100, 130, 70, 100]
+}
+
+test "a longer drag pushes the nearest dividers first" {
+  expect widths_after_drag(0, 200) == [200, 20, 80, 100]
+  expect widths_after_drag(2, 108) == [60, 20, 20, 300]
+}
+
+test "a drag stops when every pane ahead of it is at its minimum" {
+  expect widths_after_drag(1, Int.max_value()) == [100, 260, 20, 20]
+  expect widths_after_drag(1, Int.min_value()) == [20, 20, 260, 100]
+}
+
+test "pushed dividers stay where they were pushed" {
+  var layout = row_of_four()
+  drag_nth(edit layout, 0, 200)
+  drag_nth(edit layout, 0, 100)
+  expect widths(layout) == [100, 120, 80, 100]
+}
+
+test "a push goes on out through a split that runs the other way" {
+  var layout = workbench()
+  layout.dock(3, beside(2, :right))
+  drag_nth(edit layout, 1, 124)
+  expect sketch(layout) == "1: 0,0 70x204; 2: 74,0 50x100; 3: 128,0 276x100; 4: 74,104 330x100"
+}
+
+test "a drag never takes from a pane that's short of its minimum" {
+  var layout = workbench()
+  layout.resize(54, 204)
+  drag_nth(edit layout, 0, 40)
+  drag_nth(edit layout, 1, 50)
+  expect sketch(layout) == "1: 0,0 25x204; 3: 29,0 25x50; 4: 29,54 25x150"
+}
+
+test "a drag keeps a ratio that a small window is overruling elsewhere" {
+  var layout = workbench()
+  drag_nth(edit layout, 0, 60)
+  layout.resize(154, 204)
+  drag_nth(edit layout, 1, 50)
+  layout.resize(404, 204)
+  expect widths(layout) == [60, 340, 340]
+}
+
+test "only a divider that's on screen can be dragged" {
+  var layout = workbench()
+  divider = layout.frame().dividers[0].id
+  if each(true, false) { layout.close(1) } else { layout.maximize(1) }
+  expect layout.drag(divider, 10) fails :unknown_divider
+}
+
+test "a pane that was closed while maximized reopens in its place after a drag" {
+  var layout = workbench()
+  layout.maximize(1)
+  layout.close(1)
+  drag_nth(edit layout, 0, 50)
+  layout.reopen(1)
+  expect sketch(layout) == "1: 0,0 200x204; 3: 204,0 200x50; 4: 204,54 200x150"
+}

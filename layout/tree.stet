@@ -46,6 +46,18 @@ pub spec fn places(tree: Tree, pane: PaneId) -> Int {
   }
 }
 
+pub type Ratios = Map<DividerId, Ratio>
+
+// Changes the ratios of the splits that `ratios` names.
+pub fn Tree.set_ratios(edit self, ratios: Ratios) {
+  claim every id: PaneId { places(self, id) == places(old self, id) }
+
+  :split(split) = edit self else return
+  if ratios.get(split.divider) is some(ratio) { split.ratio = ratio }
+  split.first.set_ratios(ratios)
+  split.second.set_ratios(ratios)
+}
+
 pub fn without(tree: Tree, pane: PaneId) -> Tree {
   claim every id: PaneId {
     places(result, id) == if id == pane { 0 } else { places(tree, id) }

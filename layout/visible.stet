@@ -150,9 +150,11 @@ pub fn leaf_of(take tabs: List<PaneId>, panes: Panes) -> Node? {
 pub data Parts { first: Rect, divider: Rect, second: Rect }
 
 // Cuts the branch's rectangle into its two sides and the divider between them.
-pub fn Branch.cut(self, rect: Rect) -> Parts {
+pub fn Branch.cut(self, rect: Rect) -> Parts { @cut_by(@ratio, rect) }
+
+pub fn Branch.cut_by(self, ratio: Ratio, rect: Rect) -> Parts {
   minimums = (@first.minimum().along(@axis), @second.minimum().along(@axis))
-  shares = divide(rect.length(@axis), @thickness, @ratio, minimums)
+  shares = divide(rect.length(@axis), @thickness, ratio, minimums)
   Parts {
     first: rect.band(@axis, 0, shares.first),
     divider: rect.band(@axis, shares.first, shares.divider),
