@@ -1,0 +1,136 @@
+// Long sessions of random requests, in which the frame is checked after each one.
+
+import random
+import /dock { Layout }
+import /layout/frame { Frame, Group }
+import /layout/geometry { Axis, Extent }
+import /layout/tree { Beside, Drop, Side }
+import ./drag_model { positions_after_drag, touches }
+
+const pane_count = 8
+
+type Session { layout: Layout, rng: random.Rng, minimums: List<Extent>, open: Set<Int> = Set() }
+
+fn Session.new(seed: u64) -> Session {
+  var rng = random.new(seed)
+  var layout = Layout.new(60, 60, rng.below(4))
+  for pane in 0..pane_count { layout.add(pane, 3, 3) }
+  Session { layout, rng, minimums: List.filled(pane_count, Extent { width: 3, height: 3 }) }
+}
+
+fn Session.step(edit self) {
+  pane = @rng.below(pane_count)
+  match @rng.below(20) {
+    0..=6 => @dock(pane)
+    7..=12 => @drag()
+    13 => {
+      @layout.close(pane)
+      _ = @open.swap_remove(pane)
+    }
+    14 => {
+      @layout.reopen(pane)
+      @open.add(pane)
+    }
+    15 => @layout.resize(@rng.below(90), @rng.below(90))
+    16 => @set_minimum(pane)
+    17 => if @open.has(pane) { @layout.maximize(pane) }
+    18 => if @open.has(pane) { @layout.select(pane) }
+    else => {
+      @layout.remove(pane)
+      @layout.add(pane, @minimums[pane].width, @minimums[pane].height)
+      _ = @open.swap_remove(pane)
+    }
+  }
+}
+
+fn Session.set_minimum(edit self, pane: Int) {
+  @minimums[pane] = Extent { width: @rng.below(15), height: @rng.below(15) }
+  @layout.set_minimum(pane, @minimums[pane].width, @minimums[pane].height)
+}
+
+fn Session.minimum_of(self, group: Group, axis: Axis) -> Int {
+  group.tabs.map(tab => @minimums[tab].along(axis)).max() else panic("a group is never empty")
+}
+
+// Whether each group has its minimum and can't vanish, so that it's plain which rectangles touch.
+fn Session.is_roomy(self, frame: Frame) -> Bool {
+  Axis.all.all(axis => frame.groups.all(it => 0 < @minimum_of(it, axis) <= it.rect.length(axis)))
+}
+
+fn group_of(frame: Frame, pane: Int) -> Group {
+  frame.groups.first_where(group => group.tabs.has(pane)) else panic("the pane isn't on screen")
+}
+
+fn Session.dock(edit self, pane: Int) {
+  target = @rng.below(pane_count)
+  side = Side.all[@rng.below(4)]
+  drop: Drop = match if @open.has(target) { @rng.below(8) } else { 0 } {
+    0 => :edge(side)
+    1 => :into(target)
+    2 => :before(target)
+    else => :beside(Beside { pane: target, side })
+  }
+
+  @layout.dock(pane, drop)
+  @open.add(pane)
+  frame = @layout.frame()
+  group = group_of(frame, pane)
+  expect group.front == pane
+  if drop is :edge(_) or pane == target { return }
+
+  match drop {
+    :into(_) => expect group.tabs.has(target) and group.tabs.last() == pane
+    :before(_) => expect group.tabs.find(target) == group.tabs.find(pane).map(at => at + 1)
+    else => if @is_roomy(frame) {
+      axis: Axis = if side is :left | :right { :horizontal } else { :vertical }
+      (first, second) = if side is :left | :top { (pane, target) } else { (target, pane) }
+      expect frame.dividers.any(divider => {
+        touches(group_of(frame, first).rect, divider.rect, axis)
+          and touches(divider.rect, group_of(frame, second).rect, axis)
+      })
+    }
+  }
+}
+
+fn Session.drag(edit self) {
+  before = @layout.frame()
+  if before.dividers.is_empty() { return }
+  dragged = @rng.below(before.dividers.size)
+  axis = before.dividers[dragged].axis
+  start = before.dividers[dragged].rect.start(axis)
+  wanted = start + @rng.below(81) - 40
+
+  @layout.drag(before.dividers[dragged].id, wanted)
+  after = @layout.frame()
+  positions: List<Int> = after.dividers.map(divider => divider.rect.start(divider.axis))
+  minimums = before.groups.map(group => @minimum_of(group, axis))
+  if @is_roomy(before) {
+    expect positions == positions_after_drag(before, minimums, dragged, wanted)
+  }
+
+  // Even in a window that's too small, nothing moves the wrong way or gets more cramped.
+  for at, divider in before.dividers {
+    reach = if divider.axis == axis { wanted - start } else { 0 }
+    expect min(reach, 0) <= positions[at] - divider.rect.start(divider.axis) <= max(reach, 0)
+  }
+
+  for at, group in before.groups {
+    expect after.groups[at].rect.length(axis) >= min(group.rect.length(axis), minimums[at])
+  }
+}
+
+fn Session.check_frame(self) {
+  frame = @layout.frame()
+  shown = if @layout.maximized_pane() is some(pane) { Set.of([pane]) } else { @open }
+  expect frame.groups.flat_map(group => group.tabs).sorted() == shown.keys().sorted()
+  expect frame.groups.all(group => group.tabs.has(group.front))
+  expect Set.of(frame.dividers.map(divider => divider.id)).size == frame.dividers.size
+}
+
+test "drops land where they're aimed, and drags agree with the model" (seed: u64) {
+  var session = Session(seed)
+  for _ in 0..100 {
+    session.step()
+    session.check_frame()
+  }
+}
