@@ -11,3 +11,7 @@ compile() {
 
 compile tests
 dist/test/tests
+
+compile demo
+dist/test/demo > dist/test/demo.txt
+diff hosts/c/demo.txt dist/test/demo.txt
