@@ -10,7 +10,7 @@ compile() {
 }
 
 compile tests
-dist/test/tests
+dist/test/tests 2000
 
 compile demo
 dist/test/demo > dist/test/demo.txt

@@ -74,7 +74,68 @@ static void test_a_bad_request_is_refused_and_does_not_abort(void) {
   dock_drop_Layout(&layout);
 }
 
-int main(void) {
+static bool is_same_rect(dock_Rect a, dock_Rect b) { return is_rect(a, b.x, b.y, b.width, b.height); }
+
+static void test_a_drag_is_undone_by_neither_closing_nor_maximizing(void) {
+  dock_Layout layout = workbench();
+  dock_Frame frame = dock_Layout_frame(&layout);
+  int64_t divider = frame.dividers.data[0].id;
+  dock_drop_Frame(&frame);
+
+  EXPECT_OK(dock_Layout_drag(&layout, divider, INT64_MIN));
+  EXPECT_OK(dock_Layout_maximize(&layout, 1));
+  EXPECT_OK(dock_Layout_close(&layout, 1));
+  EXPECT(!dock_Layout_maximized_pane(&layout).is_some);
+  EXPECT(is_refused(dock_Layout_drag(&layout, divider, 300), dock_Problem_unknown_divider));
+  EXPECT_OK(dock_Layout_reopen(&layout, 1));
+  EXPECT(dock_Layout_maximized_pane(&layout).value == 1);
+  dock_Layout_restore(&layout);
+
+  frame = dock_Layout_frame(&layout);
+  EXPECT(frame.groups.size == 2 && is_rect(frame.groups.data[0].rect, 0, 0, 50, 200));
+  dock_drop_Frame(&frame);
+  dock_drop_Layout(&layout);
+}
+
+// Each pane is docked beside the last, so the tree is as deep as it can be.
+static void test_a_row_of_many_panes_in_the_largest_window(int count) {
+  const int64_t side = dock_max_pixels, minimum = 1000;
+  dock_Layout layout = new_layout(side, side);
+  for (int pane = 0; pane < count; pane++) {
+    dock_Drop drop = beside(pane - 1, dock_Side_right);
+    EXPECT_OK(dock_Layout_add(&layout, pane, minimum, side));
+    EXPECT_OK(pane == 0 ? dock_Layout_reopen(&layout, pane) : dock_Layout_dock(&layout, pane, &drop));
+  }
+
+  // The innermost divider pushes all of the others to the left.
+  dock_Frame frame = dock_Layout_frame(&layout);
+  EXPECT_OK(dock_Layout_drag(&layout, frame.dividers.data[count - 2].id, 0));
+  dock_drop_Frame(&frame);
+  frame = dock_Layout_frame(&layout);
+  for (int pane = 0; pane < count; pane++) {
+    int64_t x = pane * (minimum + 4), width = pane < count - 1 ? minimum : side - x;
+    EXPECT(is_rect(frame.groups.data[pane].rect, x, 0, width, side));
+  }
+  dock_drop_Frame(&frame);
+
+  dock_Drop drop = beside(count - 1, dock_Side_bottom);
+  dock_PreviewOrProblem preview = dock_Layout_preview(&layout, 0, &drop);
+  EXPECT(preview.kind == dock_PreviewOrProblem_ok && !preview.ok.fits);
+  EXPECT_OK(dock_Layout_dock(&layout, 0, &drop));
+  frame = dock_Layout_frame(&layout);
+  EXPECT(is_same_rect(frame.groups.data[count - 1].rect, preview.ok.rect));
+  dock_drop_Frame(&frame);
+  dock_drop_Preview(&preview.ok);
+
+  EXPECT_OK(dock_Layout_remove(&layout, count - 1));
+  dock_drop_Layout(&layout);
+}
+
+// The argument is how many panes the last test has.
+int main(int argc, char **argv) {
+  EXPECT(argc == 2 && atoi(argv[1]) >= 3);
   test_a_frame_has_groups_and_dividers();
   test_a_bad_request_is_refused_and_does_not_abort();
+  test_a_drag_is_undone_by_neither_closing_nor_maximizing();
+  test_a_row_of_many_panes_in_the_largest_window(atoi(argv[1]));
 }
