@@ -49,8 +49,23 @@ pub type Layout {
     places(@tree, id) == if @panes.has(id) { 1 } else { 0 }
   }
 
+  // The rules are kept for the window and the minimums that the host gave.
+  claim every method except [resize] { @window == old @window }
+  claim every method except [add, remove, set_minimum] {
+    every id: PaneId { @pane_minimum(id) == (old self).pane_minimum(id) }
+  }
+
+  // No other request makes a pane come or go.
+  claim every method except [remove, dock, close, reopen, set_open] {
+    every id: PaneId { @is_open(id) == (old self).is_open(id) }
+  }
+
 // Makes a layout that has no panes yet.
 export fn Layout.new(width: Int, height: Int, divider_thickness: Int) -> Layout fails Problem {
+  claim if succeeds {
+    result.window.width == width and result.window.height == height
+  }
+
   Layout { window: window_of(width, height), divider_thickness: pixels(divider_thickness) }
 }
 
@@ -65,6 +80,7 @@ export fn Layout.resize(edit self, width: Int, height: Int) fails Problem {
 // Adds a pane, which is closed until it's docked. Until then it belongs at the window's right edge.
 export fn Layout.add(edit self, pane: PaneId, min_width: Int, min_height: Int) fails Problem {
   claim if fails { identical(self, old self) }
+  claim if succeeds { @has_new_minimum(old self, pane, min_width, min_height) }
 
   minimum = Extent { width: pixels(min_width), height: pixels(min_height) }
   if @panes.has(pane) { fail :duplicate_pane }
@@ -77,6 +93,9 @@ export fn Layout.add(edit self, pane: PaneId, min_width: Int, min_height: Int) f
 // Forgets a pane and its place for good, as when it moves to another window.
 export fn Layout.remove(edit self, pane: PaneId) fails Problem {
   claim if fails { identical(self, old self) }
+  claim every id: PaneId {
+    id == pane or identical(@panes.get(id), (old @panes).get(id))
+  }
 
   _ = @panes.swap_remove(pane) else fail :unknown_pane
   @tree = without(@tree, pane)
@@ -86,6 +105,7 @@ export fn Layout.remove(edit self, pane: PaneId) fails Problem {
 // Changes a pane's minimum size.
 export fn Layout.set_minimum(edit self, pane: PaneId, width: Int, height: Int) fails Problem {
   claim if fails { identical(self, old self) }
+  claim if succeeds { @has_new_minimum(old self, pane, width, height) }
 
   minimum = Extent { width: pixels(width), height: pixels(height) }
   edit state = @panes.get(pane) else fail :unknown_pane
@@ -96,6 +116,11 @@ export fn Layout.set_minimum(edit self, pane: PaneId, width: Int, height: Int) f
 // that `drop` names has to be open.
 export fn Layout.dock(edit self, pane: PaneId, drop: Drop) fails Problem {
   claim if fails { identical(self, old self) }
+  claim fails
+    == old (not @panes.has(pane) or drop.target() is some(target) and not @is_open(target))
+  claim if succeeds {
+    every id: PaneId { @should_show(id) == (id == pane or (old self).is_open(id)) }
+  }
 
   if drop.target() is some(target) { @check_open(target) }
   @set_open(pane, true)
@@ -232,6 +257,22 @@ export fn Layout.frame(self) -> Frame {
 
 // A pane that was never added isn't open.
 export fn Layout.is_open(self, pane: PaneId) -> Bool { @panes.get(pane)?.is_open else false }
+
+spec fn Layout.pane_minimum(self, pane: PaneId) -> Extent? { @panes.get(pane)?.minimum }
+
+// Whether `pane` has the given minimum, and every other has what it had in `before`.
+spec fn Layout.has_new_minimum(
+  self,
+  before: Layout,
+  pane: PaneId,
+  width: Int,
+  height: Int,
+) -> Bool {
+  @pane_minimum(pane) is some(minimum)
+    and minimum.width == width
+    and minimum.height == height
+    and every id: PaneId { id == pane or @pane_minimum(id) == before.pane_minimum(id) }
+}
 
 spec fn Layout.should_show(self, pane: PaneId) -> Bool {
   if @maximized_pane() is some(only) { pane == only } else { @is_open(pane) }
