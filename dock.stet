@@ -239,17 +239,9 @@ export fn Layout.frame(self) -> Frame {
   }
 
   root = @on_screen()
-  prove if root is some(node) {
-    every axis: Axis {
-      if could_fit(node, @window.length(axis), axis, @panes) {
-        @window.length(axis) >= node.minimum().along(axis)
-      }
-    }
-  } by {
-    if root is some(node) {
-      minimum_is_needed(node, @window.width, :horizontal, @panes)
-      minimum_is_needed(node, @window.height, :vertical, @panes)
-    }
+  proof if root is some(node) {
+    minimum_is_needed(node, @window.width, :horizontal, @panes)
+    minimum_is_needed(node, @window.height, :vertical, @panes)
   }
 
   lay_out(root, @window, @panes)
