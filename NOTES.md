@@ -21,3 +21,22 @@
 6. **A divider follows my mouse** as far as the minimums allow, and moves other dividers only when it
    has to push them.
 7. **A refused request changes nothing.**
+
+## Other rules that a user would notice
+- Resizing the window keeps each split's proportions, as far as the minimums allow. Shrinking it and
+  growing it again changes nothing.
+- In a window that's too small, panes fall short in proportion to their minimums, and dividers may
+  get thinner. A drag never takes pixels from a pane that's short of them.
+- A group needs the largest minimum of its open tabs, so selecting a tab never moves a divider.
+- A pane that's dropped beside a group takes half of that group's space, and one that's dropped at the
+  window's edge takes a quarter of the window, as far as the minimums allow.
+- When a group's last pane closes or leaves, its space goes to the other side of its split.
+- A closed pane keeps its place however many panes are closed, and even if its neighbors move away.
+  A pane that was never docked opens at the right edge.
+- A group shows the open tab that was selected or docked most recently. Reopening doesn't select.
+- Closing a closed pane, or reopening an open one, does nothing and isn't refused.
+- A divider that was pushed stays there when the dragged one goes back.
+- A maximized pane is shown without the other tabs of its group. Docking any pane, selecting another
+  or removing that one ends the maximize, and reopening another doesn't.
+- Closing a maximized pane shows the others. It reopens maximized, unless the user has docked,
+  selected, dragged, maximized or restored since.

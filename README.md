@@ -1,2 +1,119 @@
 # dock
-A layout of split panes and tab groups, as a library for a program in C.
+A layout of split panes and tab groups, as a library for a program in C. Your program keeps the
+windows, the mouse and the drawing. It asks to dock, close, reopen or maximize a pane, or to drag a
+divider, and gets back rectangles that cover the window exactly.
+
+## Build it, and run the demo
+```sh
+stet release --lib c dock.stet -o dist/c
+cc -O2 -iquote dist/c hosts/c/demo.c dist/c/libdock.a -pthread -o dist/demo
+dist/demo
+```
+The demo is a small host that draws its layouts as text. All that it prints is in hosts/c/demo.txt.
+```text
+Drawing hovers over the right side of Model.
+  [Parts]........|[Model]................|[Drawing]###############
+  ...............|.......................|########################
+  ...............|.......................|########################
+  ...............|.......................|########################
+  ...............|.......................|########################
+  ...............|.......................|########################
+  ...............|------------------------------------------------
+  ...............|[Log]...........................................
+  ...............|................................................
+```
+
+## Call it
+```c
+#include <stdio.h>
+#include <stdlib.h>
+#include "dock.h"
+
+enum { MODEL, PARTS };  // You choose the panes' ids.
+
+static void check(dock_NothingOrProblem outcome) {
+  if (outcome.kind == dock_NothingOrProblem_failed) exit(1);  // outcome.failed says why.
+}
+
+int main(void) {
+  dock_LayoutOrProblem made = dock_Layout_new(804, 600, 4);  // Dividers are 4 pixels thick.
+  if (made.kind == dock_LayoutOrProblem_failed) return 1;
+  dock_Layout *layout = &made.ok;
+
+  dock_Drop left = {.kind = dock_Drop_edge, .edge = dock_Side_left};
+  check(dock_Layout_add(layout, MODEL, 300, 200));  // Its minimum is 300 by 200.
+  check(dock_Layout_add(layout, PARTS, 100, 100));
+  check(dock_Layout_dock(layout, MODEL, &left));
+  check(dock_Layout_dock(layout, PARTS, &left));
+
+  dock_Frame frame = dock_Layout_frame(layout);
+  for (size_t i = 0; i < frame.groups.size; i++) {
+    dock_Group group = frame.groups.data[i];
+    printf("pane %d: x %d, width %d\n", (int)group.front, (int)group.rect.x, (int)group.rect.width);
+  }
+
+  dock_drop_Frame(&frame);
+  dock_drop_Layout(layout);
+}
+```
+```text
+pane 1: x 0, width 200
+pane 0: x 204, width 600
+```
+
+Each of these follows `dock_Layout_`. The generated header, dist/c/dock.h, documents them.
+
+| Call | What it does |
+|-|-|
+| `new`, `resize` | Sets the window's size. Make a layout for each window. |
+| `add`, `set_minimum`, `remove` | Adds a closed pane, changes its minimum size, or forgets it. |
+| `dock` | Moves a pane to a window's edge, beside a group, or among a group's tabs. |
+| `preview` | Returns the pane's rectangle and the whole frame after such a drop, and whether all would fit. |
+| `close`, `reopen`, `is_open` | Hides a pane, or puts it back where it belongs. |
+| `select` | Brings a tab to the front. Call it after `reopen` if the user has to see the pane. |
+| `maximize`, `restore`, `maximized_pane` | Shows one pane alone, or all of them again. |
+| `drag` | Moves a divider toward a position. Its id stays the same throughout a drag. |
+| `frame` | Returns the groups and dividers to draw, and the smallest window that they fit in. |
+
+- A group's rectangle includes its tab strip, so count the strip in each pane's minimum.
+- Sizes go from 0 to 2^31 - 1. A bad size or id is refused with a `dock_Problem`.
+- The process aborts if a `dock_Drop` has an invalid `kind` or side, or if memory or stack runs out.
+  Splits nested 2,500 deep fit in a stack of 1 MiB, and 20,000 in 8 MiB.
+- A request takes time in proportion to the number of panes, and well under a millisecond for 1,000.
+- Don't use a layout on one thread while another changes it.
+
+## What's proved
+For every layout, and every window size:
+- While a pane is open, each pixel of the window is in exactly one group or divider, and none of them
+  reaches outside it.
+- No pane is below its minimum if any positions of the dividers would give all of them theirs, or if
+  the window is at least `frame.minimum`. That includes background tabs, and holds for widths and
+  heights separately.
+- Closing an open pane and reopening it at once restores the whole layout. Restoring after a maximize
+  also leaves the panes as they were.
+- Each open pane is a tab of exactly one group, unless another pane is maximized, and no closed pane
+  is shown. There's one divider fewer than there are groups.
+- A preview has the frame that the drop gives, and is refused just when the drop is.
+- A refused request changes nothing.
+- No index or sum goes out of range, apart from counts such as the number of requests so far. Four
+  assumptions, such as that every pane in the tree has been added, are checked at run time.
+
+## What's only tested
+- How far a drag goes, and which dividers it pushes. Random sessions compare that with a model that
+  moves one pixel at a time.
+- That a drop lands on the side or at the tab that was asked for, which tab is in front, and a
+  preview's `fits`.
+- How spare pixels, or a shortage, are shared out, and how thick dividers are.
+- Where a pane reopens after other changes.
+- The calls from C, by test/hosts.sh.
+
+## Where things are
+| File | What it has |
+|-|-|
+| dock.stet | The calls that C makes |
+| layout/tree.stet | Where each pane belongs, whether it's open or closed |
+| layout/visible.stet | The open part of that tree, with its minimums |
+| layout/share.stet, layout/frame.stet | Sharing out pixels, and the rectangles that result |
+| layout/drag.stet | Dragging and pushing dividers |
+| proved.stet | The rules that span several calls |
+| tests/, hosts/c/ | Random sessions and their model, and the demo and tests in C |
