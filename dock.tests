@@ -131,6 +131,93 @@ test "a pane that was never docked opens at the right edge" {
   expect sketch(layout).ends_with("5: 304,0 100x204")
 }
 
+// Panes 1 to 3 are added at once, as a tool does at startup, and none is docked.
+fn at_startup() -> Layout {
+  var layout = Layout.new(1000, 600, 4)
+  for pane in 1..=3 { layout.add(pane, 50, 50) }
+  layout
+}
+
+// Pane 1 is docked on the left and pane 2 at the given edge. Pane 3 has never been open.
+fn two_docked(edge: Side) -> Layout {
+  var layout = at_startup()
+  layout.dock(1, :edge(:left))
+  layout.dock(2, :edge(edge))
+  layout
+}
+
+const third_on_the_right = "1: 0,0 747x447; 2: 0,451 747x149; 3: 751,0 249x600"
+
+test "a first opening takes the whole right edge, beside a pane docked at the bottom" {
+  var layout = two_docked(:bottom)
+  layout.reopen(3)
+  expect sketch(layout) == third_on_the_right
+}
+
+test "a first opening goes to the right of a pane docked at the right edge" {
+  var layout = two_docked(:right)
+  layout.reopen(3)
+  expect sketch(layout) == "1: 0,0 557x600; 2: 561,0 186x600; 3: 751,0 249x600"
+}
+
+test "first openings line up in the order of opening, and not of adding" {
+  var layout = at_startup()
+  for pane in [3, 2, 1] { layout.reopen(pane) }
+  expect sketch(layout) == "3: 0,0 557x600; 2: 561,0 186x600; 1: 751,0 249x600"
+}
+
+test "a first opening takes more than a quarter if its minimum needs it" {
+  var layout = two_docked(:bottom)
+  layout.set_minimum(3, 400, 50)
+  layout.reopen(3)
+  expect sketch(layout) == "1: 0,0 596x447; 2: 0,451 596x149; 3: 600,0 400x600"
+}
+
+test "a first opening doesn't end another pane's maximize" {
+  var layout = two_docked(:bottom)
+  layout.maximize(1)
+  layout.reopen(3)
+  expect sketch(layout) == "1: 0,0 1000x600"
+  layout.restore()
+  expect sketch(layout) == third_on_the_right
+}
+
+test "after its first opening, a pane has a place to go back to" {
+  var layout = two_docked(:bottom)
+  layout.reopen(3)
+  drag_nth(edit layout, 1, 800)
+  layout.close(3)
+  layout.reopen(3)
+  expect sketch(layout) == "1: 0,0 800x447; 2: 0,451 800x149; 3: 804,0 196x600"
+
+  layout.close(3)
+  layout.dock(2, :edge(:right))
+  layout.reopen(3)
+  expect sketch(layout) == "1: 0,0 596x600; 3: 600,0 147x600; 2: 751,0 249x600"
+}
+
+test "a pane that's removed and added again has a first opening again" {
+  var layout = at_startup()
+  layout.dock(1, :edge(:left))
+  layout.dock(3, :edge(:left))
+  layout.remove(3)
+  layout.add(3, 50, 50)
+  layout.dock(2, :edge(:bottom))
+  layout.reopen(3)
+  expect sketch(layout) == third_on_the_right
+}
+
+test "closing, previewing or a refused drop doesn't use up a first opening" {
+  var layout = at_startup()
+  layout.dock(1, :edge(:left))
+  layout.close(3)
+  _ = layout.preview(3, :into(1))
+  expect layout.dock(3, :into(2)) fails :closed_pane
+  layout.dock(2, :edge(:bottom))
+  layout.reopen(3)
+  expect sketch(layout) == third_on_the_right
+}
+
 test "a maximized pane is alone in the window until it's restored" {
   var layout = workbench()
   layout.maximize(2)
