@@ -60,6 +60,13 @@ pub type Layout {
     every id: PaneId { @is_open(id) == (old self).is_open(id) }
   }
 
+  // A pane counts as never opened from when it's added until it first opens, whatever else happens.
+  claim every method except [add, remove] {
+    every id: PaneId {
+      @was_never_opened(id) == ((old self).was_never_opened(id) and not @is_open(id))
+    }
+  }
+
 // Makes a layout that has no panes yet.
 export fn Layout.new(width: Int, height: Int, divider_thickness: Int) -> Layout fails Problem {
   claim if succeeds {
@@ -81,6 +88,11 @@ export fn Layout.resize(edit self, width: Int, height: Int) fails Problem {
 export fn Layout.add(edit self, pane: PaneId, min_width: Int, min_height: Int) fails Problem {
   claim if fails { identical(self, old self) }
   claim if succeeds { @has_new_minimum(old self, pane, min_width, min_height) }
+  claim if succeeds {
+    every id: PaneId {
+      @was_never_opened(id) == (id == pane or (old self).was_never_opened(id))
+    }
+  }
 
   minimum = Extent { width: pixels(min_width), height: pixels(min_height) }
   if @panes.has(pane) { fail :duplicate_pane }
@@ -248,7 +260,11 @@ export fn Layout.frame(self) -> Frame {
 }
 
 // A pane that was never added isn't open.
-export fn Layout.is_open(self, pane: PaneId) -> Bool { @panes.get(pane)?.is_open else false }
+export fn Layout.is_open(self, pane: PaneId) -> Bool { @panes.get(pane)?.status == :open }
+
+pub spec fn Layout.was_never_opened(self, pane: PaneId) -> Bool {
+  @panes.get(pane)?.status == :never_opened
+}
 
 spec fn Layout.pane_minimum(self, pane: PaneId) -> Extent? { @panes.get(pane)?.minimum }
 
@@ -277,7 +293,7 @@ fn Layout.on_screen(self) -> Node? {
 
 fn Layout.set_open(edit self, pane: PaneId, is_open: Bool) fails Problem {
   edit state = @panes.get(pane) else fail :unknown_pane
-  state.is_open = is_open
+  if is_open { state.status = :open } else if state.status is :open { state.status = :closed }
 }
 
 fn Layout.check_open(self, pane: PaneId) fails Problem {

@@ -15,6 +15,19 @@ pub fn reopening_undoes_closing(before: Layout, pane: PaneId) -> ProofOnly<Bool>
   proof_only(identical(layout, before))
 }
 
+// **A first opening is a drop at the right edge,** whatever came before it. The drop also selects
+// the pane, which ends any maximize, and that's all that differs.
+pub fn first_opening_matches_drop(before: Layout, pane: PaneId) -> ProofOnly<Bool> fails Problem {
+  claim if before.was_never_opened(pane) { succeeds and result }
+
+  var dropped = copy before, layout = copy before
+  dropped.dock(pane, :edge(:right))
+  layout.reopen(pane)
+  layout.restore()
+  layout.select(pane)
+  proof_only(identical(layout, dropped))
+}
+
 // Maximizing a pane disturbs nothing behind it.
 pub fn restoring_undoes_maximizing(before: Layout, pane: PaneId) -> ProofOnly<Bool> fails Problem {
   claim if before.is_open(pane) { succeeds and result }

@@ -9,7 +9,7 @@ fn frame_with(open: [PaneId], width: Int) -> Frame {
   tree: Tree = docked(:group([1, 2]), 3, :edge(:right), 7)
   panes = Map.of([1, 2, 3], id => {
     minimum = Extent { width: 10 * id, height: 10 * id }
-    (id, Pane { minimum, is_open: open.has(id), selected_at: id })
+    (id, Pane { minimum, status: if open.has(id) { :open } else { :closed }, selected_at: id })
   })
 
   lay_out(open_part(tree, panes, 4), rect(0, 0, width, 50), panes)

@@ -5,9 +5,12 @@ import ./geometry { Axis, Extent }
 // The host chooses these, and any number will do.
 pub type PaneId = Int
 
+// A pane is `closed` only if it has been open since it was added.
+pub type Status = never_opened | open | closed
+
 pub data Pane {
   minimum: Extent,
-  is_open: Bool = false,
+  status: Status = :never_opened,
   // When it was last selected. A group shows the open tab that was selected most recently.
   selected_at: Int = 0,
 }
@@ -19,7 +22,7 @@ pub fn find(panes: Panes, id: PaneId) -> Pane {
 }
 
 pub spec fn is_open(panes: Panes, id: PaneId) -> Bool {
-  panes.get(id) is some(pane) and pane.is_open
+  panes.get(id) is some(pane) and pane.status is :open
 }
 
 pub spec fn minimum_of(panes: Panes, id: PaneId, axis: Axis) -> Int {

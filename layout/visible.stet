@@ -110,7 +110,7 @@ pub fn open_part(tree: Tree, panes: Panes, thickness: Pixels) -> Node? {
   }
 
   match tree {
-    :group(tabs) => leaf_of(tabs.filter(tab => find(panes, tab).is_open), panes)
+    :group(tabs) => leaf_of(tabs.filter(tab => find(panes, tab).status is :open), panes)
     :split(split) => {
       first = open_part(split.first, panes, thickness)
         else return open_part(split.second, panes, thickness)

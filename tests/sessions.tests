@@ -9,7 +9,14 @@ import ./drag_model { positions_after_drag, touches }
 
 const pane_count = 8
 
-type Session { layout: Layout, rng: random.Rng, minimums: List<Extent>, open: Set<Int> = Set() }
+type Session {
+  layout: Layout,
+  rng: random.Rng,
+  minimums: List<Extent>,
+  open: Set<Int> = Set(),
+  // The panes that have been open since they were last added.
+  ever_opened: Set<Int> = Set(),
+}
 
 fn Session.new(seed: u64) -> Session {
   var rng = random.new(seed)
@@ -27,10 +34,7 @@ fn Session.step(edit self) {
       @layout.close(pane)
       _ = @open.swap_remove(pane)
     }
-    14 => {
-      @layout.reopen(pane)
-      @open.add(pane)
-    }
+    14 => @reopen(pane)
     15 => @layout.resize(@rng.below(90), @rng.below(90))
     16 => @set_minimum(pane)
     17 => if @open.has(pane) { @layout.maximize(pane) }
@@ -39,6 +43,7 @@ fn Session.step(edit self) {
       @layout.remove(pane)
       @layout.add(pane, @minimums[pane].width, @minimums[pane].height)
       _ = @open.swap_remove(pane)
+      _ = @ever_opened.swap_remove(pane)
     }
   }
 }
@@ -73,6 +78,7 @@ fn Session.dock(edit self, pane: Int) {
 
   @layout.dock(pane, drop)
   @open.add(pane)
+  @ever_opened.add(pane)
   frame = @layout.frame()
   group = group_of(frame, pane)
   expect group.front == pane
@@ -90,6 +96,23 @@ fn Session.dock(edit self, pane: Int) {
       })
     }
   }
+}
+
+fn Session.reopen(edit self, pane: Int) {
+  dropped = @layout.preview(pane, :edge(:right)).frame
+  maximized = @layout.maximized_pane()
+  @layout.reopen(pane)
+  if not @ever_opened.has(pane) {
+    expect @layout.maximized_pane() == maximized
+    var restored = copy @layout
+    restored.restore()
+    frame = restored.frame()
+    expect frame.groups == dropped.groups
+    expect frame.dividers.map(it => it.rect) == dropped.dividers.map(it => it.rect)
+  }
+
+  @open.add(pane)
+  @ever_opened.add(pane)
 }
 
 fn Session.drag(edit self) {
@@ -127,7 +150,7 @@ fn Session.check_frame(self) {
   expect Set.of(frame.dividers.map(divider => divider.id)).size == frame.dividers.size
 }
 
-test "drops land where they're aimed, and drags agree with the model" (seed: u64) {
+test "drops and first openings land where they should, and drags agree with the model" (seed: u64) {
   var session = Session(seed)
   for _ in 0..100 {
     session.step()
