@@ -21,6 +21,8 @@
 6. **A divider follows my mouse** as far as the minimums allow, and moves other dividers only when it
    has to push them.
 7. **A refused request changes nothing.**
+8. **A pane that I open for the first time** appears just where a drop at the right edge would put
+   it, whatever I did before.
 
 ## Other rules that a user would notice
 - Resizing the window keeps each split's proportions, as far as the minimums allow. Shrinking it and
@@ -32,7 +34,8 @@
   window's edge takes a quarter of the window, as far as the minimums allow.
 - When a group's last pane closes or leaves, its space goes to the other side of its split.
 - A closed pane keeps its place however many panes are closed, and even if its neighbors move away.
-  A pane that was never docked opens at the right edge.
+- A pane has no place until it's first docked or reopened, so when it was added makes no difference,
+  and nor do other panes that were never opened. One that's removed and added again starts afresh.
 - A group shows the open tab that was selected or docked most recently. Reopening doesn't select.
 - Closing a closed pane, or reopening an open one, does nothing and isn't refused.
 - A divider that was pushed stays there when the dragged one goes back.

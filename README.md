@@ -69,7 +69,7 @@ Each of these follows `dock_Layout_`. The generated header, dist/c/dock.h, docum
 | `add`, `set_minimum`, `remove` | Adds a closed pane, changes its minimum size, or forgets it. |
 | `dock` | Moves a pane to a window's edge, beside a group, or among a group's tabs. |
 | `preview` | Returns the pane's rectangle and the whole frame after such a drop, and whether all would fit. |
-| `close`, `reopen`, `is_open` | Hides a pane, or puts it back where it belongs. |
+| `close`, `reopen`, `is_open` | Hides a pane, or puts it back where it belongs. One that has never been open goes along the right edge, as if it were dropped there. |
 | `select` | Brings a tab to the front. Call it after `reopen` if the user has to see the pane. |
 | `maximize`, `restore`, `maximized_pane` | Shows one pane alone, or all of them again. |
 | `drag` | Moves a divider toward a position. Its id stays the same throughout a drag. |
@@ -91,6 +91,8 @@ For every layout, and every window size:
   heights separately.
 - Closing an open pane and reopening it at once restores the whole layout. Restoring after a maximize
   also leaves the panes as they were.
+- Reopening a pane that hasn't been open since it was added, and then restoring and selecting it,
+  gives the same layout as a drop at the right edge. Reopening doesn't end another pane's maximize.
 - Each open pane is a tab of exactly one group, unless another pane is maximized, and no closed pane
   is shown. There's one divider fewer than there are groups.
 - A preview has the frame that the drop gives, and is refused just when the drop is.
@@ -104,14 +106,15 @@ For every layout, and every window size:
 - That a drop lands on the side or at the tab that was asked for, which tab is in front, and a
   preview's `fits`.
 - How spare pixels, or a shortage, are shared out, and how thick dividers are.
-- Where a pane reopens after other changes.
+- Where a pane that was closed reopens after other changes.
+- That selecting a pane moves no rectangle.
 - The calls from C, by test/hosts.sh.
 
 ## Where things are
 | File | What it has |
 |-|-|
 | dock.stet | The calls that C makes |
-| layout/tree.stet | Where each pane belongs, whether it's open or closed |
+| layout/tree.stet | Where each pane belongs once it has been open, even while it's closed |
 | layout/visible.stet | The open part of that tree, with its minimums |
 | layout/share.stet, layout/frame.stet | Sharing out pixels, and the rectangles that result |
 | layout/drag.stet | Dragging and pushing dividers |

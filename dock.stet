@@ -44,9 +44,9 @@ pub type Layout {
   next_divider: DividerId = 0,
   selections: Int = 0,
 }
-  // **No pane is lost.** Each one has exactly one place, whether it's open or closed.
+  // **No pane is lost.** Each one has exactly one place once it has been open, and none until then.
   claim every id: PaneId {
-    places(@tree, id) == if @panes.has(id) { 1 } else { 0 }
+    places(@tree, id) == if @panes.has(id) and not @was_never_opened(id) { 1 } else { 0 }
   }
 
   // The rules are kept for the window and the minimums that the host gave.
@@ -56,7 +56,7 @@ pub type Layout {
   }
 
   // No other request makes a pane come or go.
-  claim every method except [remove, dock, close, reopen, set_open] {
+  claim every method except [remove, dock, close, reopen, open_at] {
     every id: PaneId { @is_open(id) == (old self).is_open(id) }
   }
 
@@ -84,7 +84,7 @@ export fn Layout.resize(edit self, width: Int, height: Int) fails Problem {
   @window = window_of(width, height)
 }
 
-// Adds a pane, which is closed until it's docked. Until then it belongs at the window's right edge.
+// Adds a pane, which is closed and has no place until it's docked or reopened.
 export fn Layout.add(edit self, pane: PaneId, min_width: Int, min_height: Int) fails Problem {
   claim if fails { identical(self, old self) }
   claim if succeeds { @has_new_minimum(old self, pane, min_width, min_height) }
@@ -98,8 +98,6 @@ export fn Layout.add(edit self, pane: PaneId, min_width: Int, min_height: Int) f
   if @panes.has(pane) { fail :duplicate_pane }
 
   @panes[pane] = Pane { minimum }
-  @tree = docked(@tree, pane, :edge(:right), @next_divider)
-  @next_divider += 1
 }
 
 // Forgets a pane and its place for good, as when it moves to another window.
@@ -134,10 +132,7 @@ export fn Layout.dock(edit self, pane: PaneId, drop: Drop) fails Problem {
     every id: PaneId { @should_show(id) == (id == pane or (old self).is_open(id)) }
   }
 
-  if drop.target() is some(target) { @check_open(target) }
-  @set_open(pane, true)
-  @tree = docked(@tree, pane, drop, @next_divider)
-  @next_divider += 1
+  @open_at(pane, drop)
   @restore()
   @select(pane)
 }
@@ -164,11 +159,13 @@ export fn Layout.close(edit self, pane: PaneId) fails Problem {
   claim if fails { identical(self, old self) }
   claim every id: PaneId { @is_open(id) == (id != pane and (old self).is_open(id)) }
 
-  @set_open(pane, false)
+  edit state = @panes.get(pane) else fail :unknown_pane
+  if state.status is :open { state.status = :closed }
 }
 
 // Puts a closed pane back where it belongs. A tab that was in the background goes back there, so
 // to be sure that the user sees it, call `select` next. It's fine if it's open already.
+// A pane that has never been open goes where a drop at the window's right edge would put it.
 export fn Layout.reopen(edit self, pane: PaneId) fails Problem {
   claim fails == not (old @panes).has(pane)
   claim if fails { identical(self, old self) }
@@ -176,7 +173,12 @@ export fn Layout.reopen(edit self, pane: PaneId) fails Problem {
     every id: PaneId { @is_open(id) == (id == pane or (old self).is_open(id)) }
   }
 
-  @set_open(pane, true)
+  // It doesn't end a maximize, and only a first opening changes where any pane belongs.
+  claim @maximized == old @maximized
+  claim (old self).was_never_opened(pane) or identical(@tree, old @tree)
+
+  edit state = @panes.get(pane) else fail :unknown_pane
+  if state.status is :never_opened { @open_at(pane, :edge(:right)) } else { state.status = :open }
 }
 
 // Brings an open pane to the front of its group, and restores any other pane that's maximized.
@@ -291,9 +293,13 @@ fn Layout.on_screen(self) -> Node? {
   open_part(@tree, @panes, @divider_thickness)
 }
 
-fn Layout.set_open(edit self, pane: PaneId, is_open: Bool) fails Problem {
+// Opens a pane at `drop`, which becomes its place.
+fn Layout.open_at(edit self, pane: PaneId, drop: Drop) fails Problem {
+  if drop.target() is some(target) { @check_open(target) }
   edit state = @panes.get(pane) else fail :unknown_pane
-  if is_open { state.status = :open } else if state.status is :open { state.status = :closed }
+  state.status = :open
+  @tree = docked(@tree, pane, drop, @next_divider)
+  @next_divider += 1
 }
 
 fn Layout.check_open(self, pane: PaneId) fails Problem {

@@ -1,5 +1,5 @@
 // Where each pane belongs. A closed pane stays in this tree, and that's how its place is
-// remembered.
+// remembered. One that has never been open isn't in it.
 
 import ./geometry { Axis }
 import ./pane { PaneId }
