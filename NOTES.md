@@ -1,13 +1,7 @@
 # Notes
 
 ## Open questions about the spec
-- **What is "large enough for them all"?** It's taken to mean large enough for the panes as they are
-  arranged, dividers included. The library never rearranges panes to make them fit, and it doesn't
-  refuse a drop that needs a larger window. It reports the size that's needed.
-- **Who makes room for tab strips?** Panes and dividers have to cover the window, so a strip is taken
-  to be part of its pane's rectangle. The host draws it, and counts it in the pane's minimum.
-- **What covers a window with no open pane?** Nothing does. The last pane may be closed, and the host
-  then draws its own background.
+None.
 
 ## Rules that must always hold
 1. **No gaps and no overlaps.** While a pane is open, each pixel of the window belongs to exactly one
@@ -25,6 +19,13 @@
    it, whatever I did before.
 
 ## Other rules that a user would notice
+The owner has decided the first three.
+- "Large enough" means large enough for the panes as they are arranged, dividers included. The library
+  never rearranges panes to make them fit, and it allows a drop that needs a larger window. It reports
+  the size that's needed.
+- A tab strip is part of its pane's rectangle. The host draws it, and counts it in the pane's minimum.
+- Nothing covers a window that has no open pane. The last pane may be closed, and the host then draws
+  its own background.
 - Resizing the window keeps each split's proportions, as far as the minimums allow. Shrinking it and
   growing it again changes nothing.
 - In a window that's too small, panes fall short in proportion to their minimums, and dividers may
