@@ -131,11 +131,27 @@ static void test_a_row_of_many_panes_in_the_largest_window(int count) {
   dock_drop_Layout(&layout);
 }
 
-// The argument is how many panes the last test has.
+// All are added at startup and opened in the opposite order, each outside all of the others.
+static void test_many_panes_each_first_open_at_the_right_edge(int count) {
+  const int64_t side = dock_max_pixels, room = side - 4, quarter = room - room * 3 / 4;
+  dock_Layout layout = new_layout(side, side);
+  for (int pane = 0; pane < count; pane++) EXPECT_OK(dock_Layout_add(&layout, pane, 1000, side));
+  for (int pane = count - 1; pane >= 0; pane--) EXPECT_OK(dock_Layout_reopen(&layout, pane));
+
+  dock_Frame frame = dock_Layout_frame(&layout);
+  EXPECT(frame.groups.size == (size_t)count);
+  for (int at = 0; at < count; at++) EXPECT(frame.groups.data[at].front == count - 1 - at);
+  EXPECT(is_rect(frame.groups.data[count - 1].rect, side - quarter, 0, quarter, side));
+  dock_drop_Frame(&frame);
+  dock_drop_Layout(&layout);
+}
+
+// The argument is how many panes the last two tests have.
 int main(int argc, char **argv) {
   EXPECT(argc == 2 && atoi(argv[1]) >= 3);
   test_a_frame_has_groups_and_dividers();
   test_a_bad_request_is_refused_and_does_not_abort();
   test_a_drag_is_undone_by_neither_closing_nor_maximizing();
   test_a_row_of_many_panes_in_the_largest_window(atoi(argv[1]));
+  test_many_panes_each_first_open_at_the_right_edge(atoi(argv[1]));
 }
