@@ -5,7 +5,7 @@ must only panic explicitly
 
 import ./layout/drag { dragged }
 import ./layout/frame { Frame, has_pixel, keeps_minimums, lay_out, layers, times_shown }
-import ./layout/geometry { Axis, Extent, Pixels, Rect }
+import ./layout/geometry { Axis, Extent, Pixels, Rect, max_pixels }
 import ./layout/pane { Pane, PaneId, Panes, find }
 import ./layout/tree { DividerId, Drop, Tree, docked, places, without }
 import ./layout/visible { Node, could_fit, leaf_of, minimum_is_needed, open_part }
@@ -51,6 +51,7 @@ pub type Layout {
 
   // The rules are kept for the window and the minimums that the host gave.
   claim every method except [resize] { @window == old @window }
+  claim every method { @divider_thickness == old @divider_thickness }
   claim every method except [add, remove, set_minimum] {
     every id: PaneId { @pane_minimum(id) == (old self).pane_minimum(id) }
   }
@@ -67,10 +68,17 @@ pub type Layout {
     }
   }
 
+  // Only these requests start or end a maximize.
+  claim every method except [remove, dock, select, maximize, restore, drag] {
+    @maximized == old @maximized
+  }
+
 // Makes a layout that has no panes yet.
 export fn Layout.new(width: Int, height: Int, divider_thickness: Int) -> Layout fails Problem {
+  claim succeeds == (is_size(width) and is_size(height) and is_size(divider_thickness))
+  claim if succeeds { result.has_window(width, height) }
   claim if succeeds {
-    result.window.width == width and result.window.height == height
+    result.divider_thickness == divider_thickness and result.panes.is_empty()
   }
 
   Layout { window: window_of(width, height), divider_thickness: pixels(divider_thickness) }
@@ -78,15 +86,20 @@ export fn Layout.new(width: Int, height: Int, divider_thickness: Int) -> Layout 
 
 // Call this when the window's size changes.
 export fn Layout.resize(edit self, width: Int, height: Int) fails Problem {
-  claim if fails { identical(self, old self) }
-  claim if succeeds { @window.width == width and @window.height == height }
+  claim succeeds == (is_size(width) and is_size(height))
+  claim if fails { identical(self, old self) } else { @has_window(width, height) }
+
+  // Nothing else changes, so a window that's shrunk and grown again looks as it did.
+  claim identical(self, Layout { ..old self, window: @window })
 
   @window = window_of(width, height)
 }
 
 // Adds a pane, which is closed and has no place until it's docked or reopened.
 export fn Layout.add(edit self, pane: PaneId, min_width: Int, min_height: Int) fails Problem {
+  claim succeeds == (is_size(min_width) and is_size(min_height) and not (old @panes).has(pane))
   claim if fails { identical(self, old self) }
+  claim identical(self, Layout { ..old self, panes: @panes })
   claim if succeeds { @has_new_minimum(old self, pane, min_width, min_height) }
   claim if succeeds {
     every id: PaneId {
@@ -102,9 +115,16 @@ export fn Layout.add(edit self, pane: PaneId, min_width: Int, min_height: Int) f
 
 // Forgets a pane and its place for good, as when it moves to another window.
 export fn Layout.remove(edit self, pane: PaneId) fails Problem {
+  claim fails == not (old @panes).has(pane)
   claim if fails { identical(self, old self) }
+  claim not @panes.has(pane)
   claim every id: PaneId {
     id == pane or identical(@panes.get(id), (old @panes).get(id))
+  }
+
+  // It ends that pane's maximize, and no other's.
+  claim if succeeds {
+    @maximized == if old @maximized == pane { none } else { old @maximized }
   }
 
   _ = @panes.swap_remove(pane) else fail :unknown_pane
@@ -114,8 +134,10 @@ export fn Layout.remove(edit self, pane: PaneId) fails Problem {
 
 // Changes a pane's minimum size.
 export fn Layout.set_minimum(edit self, pane: PaneId, width: Int, height: Int) fails Problem {
+  claim succeeds == (is_size(width) and is_size(height) and (old @panes).has(pane))
   claim if fails { identical(self, old self) }
   claim if succeeds { @has_new_minimum(old self, pane, width, height) }
+  claim identical(self, Layout { ..old self, panes: @panes })
 
   minimum = Extent { width: pixels(width), height: pixels(height) }
   edit state = @panes.get(pane) else fail :unknown_pane
@@ -131,6 +153,8 @@ export fn Layout.dock(edit self, pane: PaneId, drop: Drop) fails Problem {
   claim if succeeds {
     every id: PaneId { @should_show(id) == (id == pane or (old self).is_open(id)) }
   }
+
+  claim if succeeds { @maximized is none }
 
   @open_at(pane, drop)
   @restore()
@@ -158,6 +182,7 @@ export fn Layout.close(edit self, pane: PaneId) fails Problem {
   claim fails == not (old @panes).has(pane)
   claim if fails { identical(self, old self) }
   claim every id: PaneId { @is_open(id) == (id != pane and (old self).is_open(id)) }
+  claim identical(self, Layout { ..old self, panes: @panes })
 
   edit state = @panes.get(pane) else fail :unknown_pane
   if state.status is :open { state.status = :closed }
@@ -173,8 +198,7 @@ export fn Layout.reopen(edit self, pane: PaneId) fails Problem {
     every id: PaneId { @is_open(id) == (id == pane or (old self).is_open(id)) }
   }
 
-  // It doesn't end a maximize, and only a first opening changes where any pane belongs.
-  claim @maximized == old @maximized
+  // Only a first opening changes where any pane belongs.
   claim (old self).was_never_opened(pane) or identical(@tree, old @tree)
 
   edit state = @panes.get(pane) else fail :unknown_pane
@@ -183,7 +207,13 @@ export fn Layout.reopen(edit self, pane: PaneId) fails Problem {
 
 // Brings an open pane to the front of its group, and restores any other pane that's maximized.
 export fn Layout.select(edit self, pane: PaneId) fails Problem {
+  claim fails == not (old self).is_open(pane)
   claim if fails { identical(self, old self) }
+  claim if succeeds {
+    @maximized == if old @maximized == pane { pane } else { none }
+  }
+
+  claim identical(@tree, old @tree)
 
   @check_open(pane)
   @selections += 1
@@ -195,13 +225,18 @@ export fn Layout.select(edit self, pane: PaneId) fails Problem {
 export fn Layout.maximize(edit self, pane: PaneId) fails Problem {
   claim fails == not (old self).is_open(pane)
   claim if fails { identical(self, old self) } else { @maximized_pane() == pane }
+  claim identical(self, Layout { ..old self, maximized: @maximized })
 
   @check_open(pane)
   @maximized = pane
 }
 
 // Shows all of the open panes again, after `maximize`.
-export fn Layout.restore(edit self) { @maximized = none }
+export fn Layout.restore(edit self) {
+  claim identical(self, Layout { ..old self, maximized: none })
+
+  @maximized = none
+}
 
 export fn Layout.maximized_pane(self) -> PaneId? {
   if @maximized is some(pane) and @is_open(pane) { pane } else { none }
@@ -210,7 +245,7 @@ export fn Layout.maximized_pane(self) -> PaneId? {
 // Moves a divider so that its left or top edge is as near to `position` as the minimums allow. It
 // pushes other dividers if it has to, and those stay where they're pushed.
 export fn Layout.drag(edit self, divider: DividerId, position: Int) fails Problem {
-  claim if fails { identical(self, old self) }
+  claim if fails { identical(self, old self) } else { @maximized is none }
 
   root = @on_screen() else fail :unknown_divider
   ratios = dragged(root, @window, divider, position) else fail :unknown_divider
@@ -266,6 +301,12 @@ export fn Layout.is_open(self, pane: PaneId) -> Bool { @panes.get(pane)?.status 
 
 pub spec fn Layout.was_never_opened(self, pane: PaneId) -> Bool {
   @panes.get(pane)?.status == :never_opened
+}
+
+spec fn is_size(size: Int) -> Bool { 0 <= size <= max_pixels }
+
+spec fn Layout.has_window(self, width: Int, height: Int) -> Bool {
+  @window.x == 0 and @window.y == 0 and @window.width == width and @window.height == height
 }
 
 spec fn Layout.pane_minimum(self, pane: PaneId) -> Extent? { @panes.get(pane)?.minimum }

@@ -257,6 +257,13 @@ test "a new pane that has a removed one's id isn't maximized" {
   expect layout.maximized_pane() is none
 }
 
+test "removing another pane doesn't end a maximize" {
+  var layout = workbench()
+  layout.maximize(2)
+  layout.remove(each(1, 3, 4))
+  expect sketch(layout) == "2: 0,0 404x204"
+}
+
 test "a preview allows for the space that the pane leaves behind" {
   preview = workbench().preview(1, beside(4, :right))
   expect preview.rect == Rect { x: 204, y: 104, width: 200, height: 100 } and preview.fits
