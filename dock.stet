@@ -4,9 +4,11 @@
 must only panic explicitly
 
 import ./layout/drag { dragged }
-import ./layout/frame { Frame, has_pixel, keeps_minimums, lay_out, layers, times_shown }
+import ./layout/frame {
+  Frame, has_pixel, keeps_minimums, lay_out, layers, shows_latest_tabs, times_shown,
+}
 import ./layout/geometry { Axis, Extent, Pixels, Rect, max_pixels }
-import ./layout/pane { Pane, PaneId, Panes, find }
+import ./layout/pane { Pane, PaneId, Panes, find, selected_at }
 import ./layout/tree { DividerId, Drop, Tree, docked, places, without }
 import ./layout/visible { Node, could_fit, leaf_of, minimum_is_needed, open_part }
 
@@ -49,6 +51,9 @@ pub type Layout {
     places(@tree, id) == if @panes.has(id) and not @was_never_opened(id) { 1 } else { 0 }
   }
 
+  // The next selection is later than any so far.
+  claim every id: PaneId { 0 <= selected_at(@panes, id) <= @selections }
+
   // The rules are kept for the window and the minimums that the host gave.
   claim every method except [resize] { @window == old @window }
   claim every method { @divider_thickness == old @divider_thickness }
@@ -66,6 +71,11 @@ pub type Layout {
     every id: PaneId {
       @was_never_opened(id) == ((old self).was_never_opened(id) and not @is_open(id))
     }
+  }
+
+  // No other request changes the order in which the panes were selected.
+  claim every method except [remove, dock, select] {
+    every id: PaneId { selected_at(@panes, id) == selected_at(old @panes, id) }
   }
 
   // Only these requests start or end a maximize.
@@ -154,7 +164,7 @@ export fn Layout.dock(edit self, pane: PaneId, drop: Drop) fails Problem {
     every id: PaneId { @should_show(id) == (id == pane or (old self).is_open(id)) }
   }
 
-  claim if succeeds { @maximized is none }
+  claim if succeeds { @maximized is none and @has_selected(old self, pane) }
 
   @open_at(pane, drop)
   @restore()
@@ -208,7 +218,7 @@ export fn Layout.reopen(edit self, pane: PaneId) fails Problem {
 // Brings an open pane to the front of its group, and restores any other pane that's maximized.
 export fn Layout.select(edit self, pane: PaneId) fails Problem {
   claim fails == not (old self).is_open(pane)
-  claim if fails { identical(self, old self) }
+  claim if fails { identical(self, old self) } else { @has_selected(old self, pane) }
   claim if succeeds {
     @maximized == if old @maximized == pane { pane } else { none }
   }
@@ -271,6 +281,9 @@ export fn Layout.frame(self) -> Frame {
 
   claim result.dividers.size == max(result.groups.size - 1, 0)
 
+  // Each group shows the tab that was selected or docked most recently.
+  claim shows_latest_tabs(result.groups, @panes)
+
   // **No pane is squeezed without need.** `result.minimum` is enough, and so is any window in which
   // some choice of the dividers' positions would give each pane its minimum.
   claim every axis: Axis {
@@ -323,6 +336,14 @@ spec fn Layout.has_new_minimum(
     and minimum.width == width
     and minimum.height == height
     and every id: PaneId { id == pane or @pane_minimum(id) == before.pane_minimum(id) }
+}
+
+// Whether `pane` is now the latest to be selected, and the others are in the order that they were.
+spec fn Layout.has_selected(self, before: Layout, pane: PaneId) -> Bool {
+  every id: PaneId {
+    id == pane
+      or selected_at(before.panes, id) == selected_at(@panes, id) < selected_at(@panes, pane)
+  }
 }
 
 spec fn Layout.should_show(self, pane: PaneId) -> Bool {

@@ -47,6 +47,14 @@ test "selecting a tab moves nothing" {
   expect sketch(layout) == "1: 0,0 200x204; 2: 204,0 200x100; 4: 204,104 200x100"
 }
 
+test "changing a minimum doesn't change which tab is in front" {
+  var layout = workbench()
+  front = each(2, 3)
+  layout.select(front)
+  layout.set_minimum(each(2, 3), 60, 30)
+  expect layout.frame().groups[1].front == front
+}
+
 test "a background tab's minimum counts" {
   var layout = workbench()
   layout.set_minimum(2, 300, 150)

@@ -28,6 +28,15 @@ pub fn first_opening_matches_drop(before: Layout, pane: PaneId) -> ProofOnly<Boo
   proof_only(identical(layout, dropped))
 }
 
+// A pane that's selected is the one that the user sees in its group.
+pub fn selecting_shows_the_pane(before: Layout, pane: PaneId) -> Bool fails Problem {
+  claim if before.is_open(pane) { succeeds and result }
+
+  var layout = copy before
+  layout.select(pane)
+  layout.frame().groups.any(group => group.front == pane)
+}
+
 // Maximizing a pane disturbs nothing behind it.
 pub fn restoring_undoes_maximizing(before: Layout, pane: PaneId) -> ProofOnly<Bool> fails Problem {
   claim if before.is_open(pane) { succeeds and result }

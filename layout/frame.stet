@@ -1,7 +1,7 @@
 // The rectangles that the host draws.
 
 import ./geometry { Axis, Extent, Rect }
-import ./pane { PaneId, Panes, find, has_room }
+import ./pane { PaneId, Panes, find, has_room, selected_at }
 import ./tree { DividerId }
 import ./visible { Node, appearances, is_measured }
 
@@ -38,6 +38,14 @@ pub spec fn keeps_minimums(groups: [Group], axis: Axis, panes: Panes) -> Bool {
   every group in groups { has_room(group.rect.length(axis), axis, group.tabs, panes) }
 }
 
+// Whether each group's `front` is one of its tabs, and none of them was selected after it.
+pub spec fn shows_latest_tabs(groups: [Group], panes: Panes) -> Bool {
+  every group in groups {
+    group.tabs.has(group.front)
+      and every tab in group.tabs { selected_at(panes, tab) <= selected_at(panes, group.front) }
+  }
+}
+
 pub fn lay_out(root: Node?, window: Rect, panes: Panes) -> Frame {
   var frame = Frame { groups: [], dividers: [], minimum: Extent { width: 0, height: 0 } }
   if root is some(node) {
@@ -59,6 +67,7 @@ fn Frame.place(edit self, node: Node, rect: Rect, panes: Panes) {
 
   claim @groups.size - @dividers.size == old (@groups.size - @dividers.size) + 1
   claim @minimum == old @minimum
+  claim if shows_latest_tabs(old @groups, panes) { shows_latest_tabs(@groups, panes) }
   claim every axis: Axis {
     if is_measured(node, axis, panes) and rect.length(axis) >= node.minimum().along(axis) {
       if keeps_minimums(old @groups, axis, panes) { keeps_minimums(@groups, axis, panes) }

@@ -29,6 +29,8 @@ pub spec fn minimum_of(panes: Panes, id: PaneId, axis: Axis) -> Int {
   if panes.get(id) is some(pane) { pane.minimum.along(axis) } else { 0 }
 }
 
+pub spec fn selected_at(panes: Panes, id: PaneId) -> Int { panes.get(id)?.selected_at else 0 }
+
 // Whether `length` is enough for each of these tabs.
 pub spec fn has_room(length: Int, axis: Axis, tabs: [PaneId], panes: Panes) -> Bool {
   every tab in tabs { length >= minimum_of(panes, tab, axis) }
