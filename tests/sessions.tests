@@ -1,60 +1,76 @@
-// Long sessions of random requests, in which the frame is checked after each one.
+// Long sessions of random requests, in which the frame is compared with a model's after each one.
 
 import random
 import /dock { Layout }
 import /layout/frame { Frame, Group }
-import /layout/geometry { Axis, Extent }
+import /layout/geometry { Axis, Extent, Rect }
 import /layout/tree { Beside, Drop, Side }
 import ./drag_model { positions_after_drag, touches }
+import ./model { Model }
 
 const pane_count = 8
 
 type Session {
   layout: Layout,
+  model: Model,
   rng: random.Rng,
-  minimums: List<Extent>,
-  open: Set<Int> = Set(),
-  // The panes that have been open since they were last added.
-  ever_opened: Set<Int> = Set(),
+  // The library's id for each of the model's dividers that has been on screen.
+  divider_ids: Map<Int, Int> = Map(),
 }
 
 fn Session.new(seed: u64) -> Session {
   var rng = random.new(seed)
-  var layout = Layout.new(60, 60, rng.below(4))
+  thickness = rng.below(4)
+  var layout = Layout.new(60, 60, thickness)
   for pane in 0..pane_count { layout.add(pane, 3, 3) }
-  Session { layout, rng, minimums: List.filled(pane_count, Extent { width: 3, height: 3 }) }
+  minimums = List.filled(pane_count, Extent { width: 3, height: 3 })
+  model = Model(Rect { x: 0, y: 0, width: 60, height: 60 }, thickness, minimums)
+  Session { layout, model, rng }
 }
 
 fn Session.step(edit self) {
   pane = @rng.below(pane_count)
-  match @rng.below(20) {
+  match @rng.below(25) {
     0..=6 => @dock(pane)
     7..=12 => @drag()
-    13 => {
+    13..=15 => {
       @layout.close(pane)
-      _ = @open.swap_remove(pane)
+      @model.close(pane)
     }
-    14 => @reopen(pane)
-    15 => @layout.resize(@rng.below(90), @rng.below(90))
-    16 => @set_minimum(pane)
-    17 => if @open.has(pane) { @layout.maximize(pane) }
-    18 => if @open.has(pane) { @layout.select(pane) }
+    16..=18 => @reopen(pane)
+    19 => {
+      @model.window = Rect { x: 0, y: 0, width: @rng.below(90), height: @rng.below(90) }
+      @layout.resize(@model.window.width, @model.window.height)
+    }
+    20 => @set_minimum(pane)
+    21 => if @model.open.has(pane) {
+      @layout.maximize(pane)
+      @model.maximized = pane
+    }
+    22 => if @model.open.has(pane) {
+      @layout.select(pane)
+      @model.select(pane)
+    }
+    23 => {
+      @layout.restore()
+      @model.maximized = none
+    }
     else => {
       @layout.remove(pane)
-      @layout.add(pane, @minimums[pane].width, @minimums[pane].height)
-      _ = @open.swap_remove(pane)
-      _ = @ever_opened.swap_remove(pane)
+      @model.remove(pane)
+      @layout.add(pane, @model.minimums[pane].width, @model.minimums[pane].height)
     }
   }
 }
 
 fn Session.set_minimum(edit self, pane: Int) {
-  @minimums[pane] = Extent { width: @rng.below(15), height: @rng.below(15) }
-  @layout.set_minimum(pane, @minimums[pane].width, @minimums[pane].height)
+  minimum = Extent { width: @rng.below(15), height: @rng.below(15) }
+  @layout.set_minimum(pane, minimum.width, minimum.height)
+  @model.minimums[pane] = minimum
 }
 
 fn Session.minimum_of(self, group: Group, axis: Axis) -> Int {
-  group.tabs.map(tab => @minimums[tab].along(axis)).max() else panic("a group is never empty")
+  group.tabs.map(tab => @model.minimums[tab].along(axis)).max() else panic("a group is never empty")
 }
 
 // Whether each group has its minimum and can't vanish, so that it's plain which rectangles touch.
@@ -69,18 +85,20 @@ fn group_of(frame: Frame, pane: Int) -> Group {
 fn Session.dock(edit self, pane: Int) {
   target = @rng.below(pane_count)
   side = Side.all[@rng.below(4)]
-  drop: Drop = match if @open.has(target) { @rng.below(8) } else { 0 } {
+  drop: Drop = match if @model.open.has(target) { @rng.below(8) } else { 0 } {
     0 => :edge(side)
     1 => :into(target)
     2 => :before(target)
     else => :beside(Beside { pane: target, side })
   }
 
+  preview = @layout.preview(pane, drop)
   @layout.dock(pane, drop)
-  @open.add(pane)
-  @ever_opened.add(pane)
+  @model.dock(pane, drop)
   frame = @layout.frame()
   group = group_of(frame, pane)
+  needed = @model.frame().minimum
+  expect preview.fits == Axis.all.all(axis => needed.along(axis) <= @model.window.length(axis))
   expect group.front == pane
   if drop is :edge(_) or pane == target { return }
 
@@ -102,7 +120,7 @@ fn Session.reopen(edit self, pane: Int) {
   dropped = @layout.preview(pane, :edge(:right)).frame
   maximized = @layout.maximized_pane()
   @layout.reopen(pane)
-  if not @ever_opened.has(pane) {
+  if not @model.has_place(pane) {
     expect @layout.maximized_pane() == maximized
     var restored = copy @layout
     restored.restore()
@@ -111,8 +129,7 @@ fn Session.reopen(edit self, pane: Int) {
     expect frame.dividers.map(it => it.rect) == dropped.dividers.map(it => it.rect)
   }
 
-  @open.add(pane)
-  @ever_opened.add(pane)
+  @model.reopen(pane)
 }
 
 fn Session.drag(edit self) {
@@ -140,17 +157,30 @@ fn Session.drag(edit self) {
   for at, group in before.groups {
     expect after.groups[at].rect.length(axis) >= min(group.rect.length(axis), minimums[at])
   }
+
+  @model.move_dividers(positions)
 }
 
-fn Session.check_frame(self) {
+fn Session.check_frame(edit self) {
   frame = @layout.frame()
-  shown = if @layout.maximized_pane() is some(pane) { Set.of([pane]) } else { @open }
+  shown = if @layout.maximized_pane() is some(pane) { Set.of([pane]) } else { @model.open }
   expect frame.groups.flat_map(group => group.tabs).sorted() == shown.keys().sorted()
   expect frame.groups.all(group => group.tabs.has(group.front))
   expect Set.of(frame.dividers.map(divider => divider.id)).size == frame.dividers.size
+
+  // A divider keeps its id for good, even while it's hidden, and no other ever has that id.
+  var expected = @model.frame()
+  expect frame.dividers.size == expected.dividers.size
+  for at, edit divider in expected.dividers {
+    divider.id = @divider_ids.get_or_insert(divider.id, frame.dividers[at].id)
+  }
+
+  expect Set.of(@divider_ids.values()).size == @divider_ids.size
+  expect frame == expected
+  expect @layout.maximized_pane() == @model.maximized_pane()
 }
 
-test "drops and first openings land where they should, and drags agree with the model" (seed: u64) {
+test "after each request, the frame is the one that the models give" (seed: u64) {
   var session = Session(seed)
   for _ in 0..100 {
     session.step()
