@@ -1,18 +1,17 @@
-// A slow and obvious drag, which knows nothing of the tree. It sees only the rectangles on screen,
-// and moves the divider a pixel at a time.
+// A slow and obvious drag, which knows nothing of the tree. It sees only the rectangles on screen
+// and which dividers are at their ends, and moves the divider a pixel at a time.
 
 import /layout/frame { Frame, Group }
 import /layout/geometry { Axis, Rect }
 
 // A group's minimum along the axis, and the dividers at its ends. None is the window's edge.
-data Span { from: Int?, to: Int?, minimum: Int }
+pub data Span { from: Int?, to: Int?, minimum: Int }
 
-// Returns where each of the frame's dividers is after a drag of the one at index `dragged`. Each
-// group has to have its minimum, which has to be at least a pixel each way.
-pub fn positions_after_drag(frame: Frame, minimums: [Int], dragged: Int, wanted: Int) -> List<Int> {
+// Returns where each of the frame's dividers is after a drag of the one at index `dragged`. There's
+// a span for each group.
+pub fn positions_after_drag(frame: Frame, spans: [Span], dragged: Int, wanted: Int) -> List<Int> {
   axis = frame.dividers[dragged].axis
   step = (wanted - frame.dividers[dragged].rect.start(axis)).sign()
-  spans = List.filled_by(minimums.size, at => span_of(frame.groups[at], frame, axis, minimums[at]))
   var positions: List<Int> = frame.dividers.map(divider => divider.rect.start(divider.axis))
   var lengths: List<Int> = frame.groups.map(group => group.rect.length(axis))
 
@@ -31,12 +30,12 @@ pub fn positions_after_drag(frame: Frame, minimums: [Int], dragged: Int, wanted:
 }
 
 // Returns the dividers that have to move if this one moves by a pixel, or none if the window's edge
-// would have to. A group at its minimum passes the push on to its far end.
+// would have to. A group at or below its minimum passes the push on to its far end.
 fn pushed_by(divider: Int, step: Int, spans: [Span], lengths: [Int]) -> Set<Int>? {
   var moving = Set.of([divider])
   for at, span in spans {
     (near, far) = if step > 0 { (span.from, span.to) } else { (span.to, span.from) }
-    if near == divider and lengths[at] == span.minimum {
+    if near == divider and lengths[at] <= span.minimum {
       moving.add_all(try pushed_by(try far, step, spans, lengths))
     }
   }
@@ -44,7 +43,9 @@ fn pushed_by(divider: Int, step: Int, spans: [Span], lengths: [Int]) -> Set<Int>
   moving
 }
 
-fn span_of(group: Group, frame: Frame, axis: Axis, minimum: Int) -> Span {
+// Finds a group's span from the rectangles alone. That takes every group to be at least a pixel
+// each way.
+pub fn span_of(group: Group, frame: Frame, axis: Axis, minimum: Int) -> Span {
   from = frame.dividers.find_where(it => it.axis == axis and touches(it.rect, group.rect, axis))
   to = frame.dividers.find_where(it => it.axis == axis and touches(group.rect, it.rect, axis))
   Span { from, to, minimum }

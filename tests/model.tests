@@ -5,6 +5,7 @@
 import /layout/frame { Divider, Frame, Group }
 import /layout/geometry { Axis, Extent, Rect }
 import /layout/tree { Drop, Side }
+import ./drag_model { Span }
 
 // One side of the split that has this index.
 data Half { split: Int, is_first: Bool }
@@ -119,16 +120,15 @@ fn fork_of(places: [Place]) -> Fork? {
 }
 
 fn Model.needed(self, places: [Place], axis: Axis) -> Int {
-  fork = fork_of(places) else {
-    return places.map(it => length_of(@minimums[it.pane], axis)).max() else panic("no tabs")
-  }
-
+  fork = fork_of(places) else return @needed_by(places.map(it => it.pane), axis)
   (first, second) = (@needed(fork.first, axis), @needed(fork.second, axis))
   if @splits[fork.split].axis == axis { first + @thickness + second } else { max(first, second) }
 }
 
-fn length_of(extent: Extent, axis: Axis) -> Int {
-  if axis is :horizontal { extent.width } else { extent.height }
+fn Model.needed_by(self, tabs: [Int], axis: Axis) -> Int {
+  lengths =
+    tabs.map(it => if axis is :horizontal { @minimums[it].width } else { @minimums[it].height })
+  lengths.max() else panic("a group is never empty")
 }
 
 // Returns the rectangles of the first side, the divider and the second side.
@@ -173,6 +173,23 @@ fn Model.draw(self, places: [Place], rect: Rect, edit frame: Frame) {
   @draw(fork.first, first, edit frame)
   frame.dividers.push(Divider { id: fork.split, axis: @splits[fork.split].axis, rect: divider })
   @draw(fork.second, second, edit frame)
+}
+
+// Returns the span of each of the frame's groups, even one that has no pixels.
+pub fn Model.spans(self, axis: Axis) -> List<Span> {
+  dividers = @frame().dividers
+  @frame().groups.map(group => {
+    var span = Span { from: none, to: none, minimum: @needed_by(group.tabs, axis) }
+
+    // At each end, it's the innermost divider that counts.
+    for half in @path_of(group.front) {
+      if dividers.find_where(it => it.id == half.split and it.axis == axis) is some(at) {
+        if half.is_first { span.to = at } else { span.from = at }
+      }
+    }
+
+    span
+  })
 }
 
 // Ends a drag that leaves the frame's dividers at these positions.

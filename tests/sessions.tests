@@ -5,7 +5,7 @@ import /dock { Layout }
 import /layout/frame { Frame, Group }
 import /layout/geometry { Axis, Extent, Rect }
 import /layout/tree { Beside, Drop, Side }
-import ./drag_model { positions_after_drag, touches }
+import ./drag_model { positions_after_drag, span_of, touches }
 import ./model { Model }
 
 const pane_count = 8
@@ -18,13 +18,14 @@ type Session {
   divider_ids: Map<Int, Int> = Map(),
 }
 
-fn Session.new(seed: u64) -> Session {
+// At first, the window is `side` pixels each way, and each pane needs `minimum` each way.
+fn Session.new(seed: u64, side: Int, minimum: Int) -> Session {
   var rng = random.new(seed)
   thickness = rng.below(4)
-  var layout = Layout.new(60, 60, thickness)
-  for pane in 0..pane_count { layout.add(pane, 3, 3) }
-  minimums = List.filled(pane_count, Extent { width: 3, height: 3 })
-  model = Model(Rect { x: 0, y: 0, width: 60, height: 60 }, thickness, minimums)
+  var layout = Layout.new(side, side, thickness)
+  for pane in 0..pane_count { layout.add(pane, minimum, minimum) }
+  minimums = List.filled(pane_count, Extent { width: minimum, height: minimum })
+  model = Model(Rect { x: 0, y: 0, width: side, height: side }, thickness, minimums)
   Session { layout, model, rng }
 }
 
@@ -144,8 +145,10 @@ fn Session.drag(edit self) {
   after = @layout.frame()
   positions: List<Int> = after.dividers.map(divider => divider.rect.start(divider.axis))
   minimums = before.groups.map(group => @minimum_of(group, axis))
+  spans = @model.spans(axis)
+  expect positions == positions_after_drag(before, spans, dragged, wanted)
   if @is_roomy(before) {
-    expect positions == positions_after_drag(before, minimums, dragged, wanted)
+    expect spans == before.groups.map(it => span_of(it, before, axis, @minimum_of(it, axis)))
   }
 
   // Even in a window that's too small, nothing moves the wrong way or gets more cramped.
@@ -180,10 +183,20 @@ fn Session.check_frame(edit self) {
   expect @layout.maximized_pane() == @model.maximized_pane()
 }
 
-test "after each request, the frame is the one that the models give" (seed: u64) {
-  var session = Session(seed)
+fn run_session(seed: u64, side: Int, minimum: Int) {
+  var session = Session(seed, side, minimum)
   for _ in 0..100 {
     session.step()
     session.check_frame()
   }
 }
+
+test "after each request, the frame is the one that the models give" (seed: u64) {
+  run_session(seed, 60, 3)
+}
+
+test "the models also agree when panes may shrink to nothing" (seed: u64) {
+  run_session(seed, 20, 0)
+}
+
+test "the models also agree in a window that's too small" (seed: u64) { run_session(seed, 12, 4) }
