@@ -9,6 +9,7 @@ import ./layout/frame {
 }
 import ./layout/geometry { Axis, Extent, Pixels, Rect, max_pixels }
 import ./layout/pane { Pane, PaneId, Panes, find, selected_at }
+import ./layout/place { keeps_places }
 import ./layout/tree { DividerId, Drop, Tree, docked, places, without }
 import ./layout/visible { Node, could_fit, leaf_of, minimum_is_needed, open_part }
 
@@ -78,6 +79,10 @@ pub type Layout {
     every id: PaneId { selected_at(@panes, id) == selected_at(old @panes, id) }
   }
 
+  // **A closed pane keeps its place.** Only these requests move a pane or a divider, and their own
+  // claims say what they leave alone.
+  claim every method except [remove, dock, reopen, open_at, drag] { identical(@tree, old @tree) }
+
   // Only these requests start or end a maximize.
   claim every method except [remove, dock, select, maximize, restore, drag] {
     @maximized == old @maximized
@@ -128,6 +133,7 @@ export fn Layout.remove(edit self, pane: PaneId) fails Problem {
   claim fails == not (old @panes).has(pane)
   claim if fails { identical(self, old self) }
   claim not @panes.has(pane)
+  claim keeps_places(@tree, old @tree, pane)
   claim every id: PaneId {
     id == pane or identical(@panes.get(id), (old @panes).get(id))
   }
@@ -165,6 +171,7 @@ export fn Layout.dock(edit self, pane: PaneId, drop: Drop) fails Problem {
   }
 
   claim if succeeds { @maximized is none and @has_selected(old self, pane) }
+  claim keeps_places(@tree, old @tree, pane)
 
   @open_at(pane, drop)
   @restore()
@@ -208,8 +215,9 @@ export fn Layout.reopen(edit self, pane: PaneId) fails Problem {
     every id: PaneId { @is_open(id) == (id == pane or (old self).is_open(id)) }
   }
 
-  // Only a first opening changes where any pane belongs.
+  // Only a first opening changes where this pane belongs, and no other pane loses its place.
   claim (old self).was_never_opened(pane) or identical(@tree, old @tree)
+  claim keeps_places(@tree, old @tree, pane)
 
   edit state = @panes.get(pane) else fail :unknown_pane
   if state.status is :never_opened { @open_at(pane, :edge(:right)) } else { state.status = :open }
@@ -222,8 +230,6 @@ export fn Layout.select(edit self, pane: PaneId) fails Problem {
   claim if succeeds {
     @maximized == if old @maximized == pane { pane } else { none }
   }
-
-  claim identical(@tree, old @tree)
 
   @check_open(pane)
   @selections += 1

@@ -3,6 +3,7 @@
 
 import ./geometry { Axis }
 import ./pane { PaneId }
+import ./place { keeps_places, order_of }
 import ./share { Ratio }
 
 // A layout never gives the same id to two dividers.
@@ -63,6 +64,8 @@ pub fn without(tree: Tree, pane: PaneId) -> Tree {
     places(result, id) == if id == pane { 0 } else { places(tree, id) }
   }
 
+  claim keeps_places(result, tree, pane)
+
   match tree {
     :group(tabs) => :group(other_tabs(tabs, pane))
     :split(split) => join(Split {
@@ -82,6 +85,8 @@ pub fn docked(tree: Tree, pane: PaneId, drop: Drop, divider: DividerId) -> Tree 
     places(result, pane) == places(tree, target)
   }
 
+  claim keeps_places(result, tree, pane)
+
   if drop is :edge(side) { return attach(without(tree, pane), pane, side, 4, divider) }
 
   // The pane leaves and arrives in one pass, since it may itself be what names the target.
@@ -96,12 +101,20 @@ pub fn docked(tree: Tree, pane: PaneId, drop: Drop, divider: DividerId) -> Tree 
 }
 
 fn docked_in_group(tabs: [PaneId], pane: PaneId, drop: Drop, divider: DividerId) -> Tree {
+  claim keeps_places(result, :group(tabs), pane)
+
   match drop {
     :beside(beside) if tabs.has(beside.pane) =>
       attach(:group(other_tabs(tabs, pane)), pane, beside.side, 2, divider)
     :into(target) if tabs.has(target) => :group(other_tabs(tabs, pane) + [pane])
-    :before(target) if tabs.find(target) is some(at) =>
+    :before(target) if tabs.find(target) is some(at) => {
+      prove every one: PaneId, other: PaneId {
+        order_of(tabs, one, other)
+          == order_of(tabs[..at], one, other) + order_of(tabs[at..], one, other)
+      }
+
       :group(other_tabs(tabs[..at], pane) + [pane] + other_tabs(tabs[at..], pane))
+    }
     else => :group(other_tabs(tabs, pane))
   }
 }
@@ -111,12 +124,18 @@ fn other_tabs(tabs: [PaneId], pane: PaneId) -> List<PaneId> {
     result.count_of(id) == if id == pane { 0 } else { tabs.count_of(id) }
   }
 
+  claim every one: PaneId, other: PaneId {
+    one == pane or other == pane or order_of(result, one, other) == order_of(tabs, one, other)
+  }
+
   tabs.filter(tab => tab != pane)
 }
 
 // Puts a pane on one side of a tree, with one of `parts` equal parts of the space.
 fn attach(take tree: Tree, pane: PaneId, side: Side, parts: u8, divider: DividerId) -> Tree {
   require parts > 0
+
+  claim keeps_places(result, tree, pane)
 
   axis: Axis = if side is :left | :right { :horizontal } else { :vertical }
   group: Tree = :group([pane])
