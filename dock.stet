@@ -9,7 +9,7 @@ import ./layout/frame {
 }
 import ./layout/geometry { Axis, Extent, Pixels, Rect, max_pixels }
 import ./layout/pane { Pane, PaneId, Panes, find, selected_at }
-import ./layout/place { keeps_places }
+import ./layout/place { has_landed, keeps_places }
 import ./layout/tree { DividerId, Drop, Tree, docked, places, without }
 import ./layout/visible { Node, could_fit, leaf_of, minimum_is_needed, open_part }
 
@@ -171,6 +171,7 @@ export fn Layout.dock(edit self, pane: PaneId, drop: Drop) fails Problem {
   }
 
   claim if succeeds { @maximized is none and @has_selected(old self, pane) }
+  claim if succeeds { has_landed(@tree, old @tree, pane, drop) }
   claim keeps_places(@tree, old @tree, pane)
 
   @open_at(pane, drop)

@@ -3,7 +3,7 @@
 
 import ./geometry { Axis }
 import ./pane { PaneId }
-import ./place { keeps_places, order_of }
+import ./place { can_take, has_landed, is_beside, keeps_places, order_of }
 import ./share { Ratio }
 
 // A layout never gives the same id to two dividers.
@@ -86,6 +86,7 @@ pub fn docked(tree: Tree, pane: PaneId, drop: Drop, divider: DividerId) -> Tree 
   }
 
   claim keeps_places(result, tree, pane)
+  claim if can_take(tree, drop) { has_landed(result, tree, pane, drop) }
 
   if drop is :edge(side) { return attach(without(tree, pane), pane, side, 4, divider) }
 
@@ -102,21 +103,53 @@ pub fn docked(tree: Tree, pane: PaneId, drop: Drop, divider: DividerId) -> Tree 
 
 fn docked_in_group(tabs: [PaneId], pane: PaneId, drop: Drop, divider: DividerId) -> Tree {
   claim keeps_places(result, :group(tabs), pane)
+  claim if drop is not :edge(_) and can_take(:group(tabs), drop) {
+    has_landed(result, :group(tabs), pane, drop)
+  }
+
+  prove every one: PaneId, other: PaneId {
+    order_of(tabs, one, other) == order_of(tabs, other, one)
+  }
 
   match drop {
     :beside(beside) if tabs.has(beside.pane) =>
       attach(:group(other_tabs(tabs, pane)), pane, beside.side, 2, divider)
-    :into(target) if tabs.has(target) => :group(other_tabs(tabs, pane) + [pane])
+    :into(target) if tabs.has(target) => :group(between(tabs, pane, []))
     :before(target) if tabs.find(target) is some(at) => {
       prove every one: PaneId, other: PaneId {
         order_of(tabs, one, other)
           == order_of(tabs[..at], one, other) + order_of(tabs[at..], one, other)
       }
 
-      :group(other_tabs(tabs[..at], pane) + [pane] + other_tabs(tabs[at..], pane))
+      :group(between(tabs[..at], pane, tabs[at..]))
     }
     else => :group(other_tabs(tabs, pane))
   }
+}
+
+// Joins two runs of tabs, with `pane` between them and nowhere else.
+fn between(left: [PaneId], pane: PaneId, right: [PaneId]) -> List<PaneId> {
+  claim every id: PaneId {
+    result.count_of(id) == if id == pane { 1 } else { left.count_of(id) + right.count_of(id) }
+  }
+
+  claim every one: PaneId, other: PaneId {
+    one == pane
+      or other == pane
+      or order_of(result, one, other) == order_of(left, one, other) + order_of(right, one, other)
+  }
+
+  claim every other: PaneId {
+    if other != pane and left.count_of(other) + right.count_of(other) == 1 {
+      if left.has(other) {
+        order_of(result, other, pane) == [other, pane]
+      } else {
+        order_of(result, pane, other) == [pane, other]
+      }
+    }
+  }
+
+  other_tabs(left, pane) + [pane] + other_tabs(right, pane)
 }
 
 fn other_tabs(tabs: [PaneId], pane: PaneId) -> List<PaneId> {
@@ -136,6 +169,9 @@ fn attach(take tree: Tree, pane: PaneId, side: Side, parts: u8, divider: Divider
   require parts > 0
 
   claim keeps_places(result, tree, pane)
+  claim every other: PaneId {
+    places(tree, other) == 0 or is_beside(result, pane, side, other, parts)
+  }
 
   axis: Axis = if side is :left | :right { :horizontal } else { :vertical }
   group: Tree = :group([pane])
