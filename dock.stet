@@ -5,13 +5,15 @@ must only panic explicitly
 
 import ./layout/drag { dragged }
 import ./layout/frame {
-  Frame, has_pixel, keeps_minimums, lay_out, layers, shows_latest_tabs, times_shown,
+  Frame, has_pixel, keeps_minimums, lay_out, layers, shows_latest_tabs, times_drawn, times_shown,
 }
 import ./layout/geometry { Axis, Extent, Pixels, Rect, max_pixels }
 import ./layout/pane { Pane, PaneId, Panes, find, selected_at }
 import ./layout/place { has_landed, keeps_places }
-import ./layout/tree { DividerId, Drop, Tree, docked, places, without }
-import ./layout/visible { Node, could_fit, leaf_of, minimum_is_needed, open_part }
+import ./layout/tree { DividerId, Drop, Tree, docked, places, splits, without }
+import ./layout/visible {
+  Node, axis_of, could_fit, leaf_of, minimum_is_needed, open_part, position_of,
+}
 
 // Why a request was refused. A refused request changes nothing.
 pub type Problem =
@@ -50,6 +52,11 @@ pub type Layout {
   // **No pane is lost.** Each one has exactly one place once it has been open, and none until then.
   claim every id: PaneId {
     places(@tree, id) == if @panes.has(id) and not @was_never_opened(id) { 1 } else { 0 }
+  }
+
+  // No two dividers have the same id, and the next id is unused.
+  claim every id: DividerId {
+    splits(@tree, id) <= if id < @next_divider { 1 } else { 0 }
   }
 
   // The next selection is later than any so far.
@@ -288,6 +295,16 @@ export fn Layout.frame(self) -> Frame {
 
   claim result.dividers.size == max(result.groups.size - 1, 0)
 
+  // An id names one divider, and it's drawn where the claims of `drag` take it to be.
+  claim every id: DividerId {
+    times_drawn(result, id) == if @divider_axis(id) is none { 0 } else { 1 }
+  }
+
+  claim every divider in result.dividers {
+    @divider_axis(divider.id) == divider.axis
+      and @divider_position(divider.id) == divider.rect.start(divider.axis)
+  }
+
   // Each group shows the tab that was selected or docked most recently.
   claim shows_latest_tabs(result.groups, @panes)
 
@@ -355,6 +372,15 @@ spec fn Layout.has_selected(self, before: Layout, pane: PaneId) -> Bool {
 
 spec fn Layout.should_show(self, pane: PaneId) -> Bool {
   if @maximized_pane() is some(only) { pane == only } else { @is_open(pane) }
+}
+
+// This is none unless the divider is on screen.
+spec fn Layout.divider_axis(self, divider: DividerId) -> Axis? {
+  axis_of(try @on_screen(), divider)
+}
+
+spec fn Layout.divider_position(self, divider: DividerId) -> Int {
+  if @on_screen() is some(root) { position_of(root, @window, divider) } else { 0 }
 }
 
 fn Layout.on_screen(self) -> Node? {

@@ -3,7 +3,7 @@
 import ./geometry { Axis, Extent, Rect }
 import ./pane { PaneId, Panes, find, has_room, selected_at }
 import ./tree { DividerId }
-import ./visible { Node, appearances, is_measured }
+import ./visible { Node, appearances, axis_of, branches, has_unique_ids, is_measured, position_of }
 
 // One or more open panes that share a rectangle. `front` is the tab to show in it.
 pub data Group { rect: Rect, tabs: List<PaneId>, front: PaneId }
@@ -31,6 +31,11 @@ pub spec fn layers(frame: Frame, x: Int, y: Int) -> Int {
 // How many times a pane is a tab in a frame.
 pub spec fn times_shown(frame: Frame, pane: PaneId) -> Int {
   frame.groups.sum(group => group.tabs.count_of(pane))
+}
+
+// How many of a frame's dividers have this id.
+pub spec fn times_drawn(frame: Frame, id: DividerId) -> Int {
+  frame.dividers.count(divider => divider.id == id)
 }
 
 // Whether every tab of every group has at least its pane's minimum.
@@ -63,6 +68,17 @@ fn Frame.place(edit self, node: Node, rect: Rect, panes: Panes) {
 
   claim every id: PaneId {
     times_shown(self, id) == times_shown(old self, id) + appearances(node, id)
+  }
+
+  claim every id: DividerId {
+    times_drawn(self, id) == times_drawn(old self, id) + branches(node, id)
+  }
+
+  claim every divider in @dividers {
+    if has_unique_ids(node) and not (old @dividers).has(divider) {
+      axis_of(node, divider.id) == divider.axis
+        and position_of(node, rect, divider.id) == divider.rect.start(divider.axis)
+    }
   }
 
   claim @groups.size - @dividers.size == old (@groups.size - @dividers.size) + 1

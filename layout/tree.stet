@@ -47,11 +47,21 @@ pub spec fn places(tree: Tree, pane: PaneId) -> Int {
   }
 }
 
+// How many of a tree's splits have this divider.
+pub spec fn splits(tree: Tree, divider: DividerId) -> Int {
+  claim result >= 0
+
+  :split(split) = tree else return 0
+  inside = splits(split.first, divider) + splits(split.second, divider)
+  if split.divider == divider { inside + 1 } else { inside }
+}
+
 pub type Ratios = Map<DividerId, Ratio>
 
 // Changes the ratios of the splits that `ratios` names.
 pub fn Tree.set_ratios(edit self, ratios: Ratios) {
   claim every id: PaneId { places(self, id) == places(old self, id) }
+  claim every id: DividerId { splits(self, id) == splits(old self, id) }
 
   :split(split) = edit self else return
   if ratios.get(split.divider) is some(ratio) { split.ratio = ratio }
@@ -65,6 +75,7 @@ pub fn without(tree: Tree, pane: PaneId) -> Tree {
   }
 
   claim keeps_places(result, tree, pane)
+  claim every id: DividerId { splits(result, id) <= splits(tree, id) }
 
   match tree {
     :group(tabs) => :group(other_tabs(tabs, pane))
@@ -87,6 +98,11 @@ pub fn docked(tree: Tree, pane: PaneId, drop: Drop, divider: DividerId) -> Tree 
 
   claim keeps_places(result, tree, pane)
   claim if can_take(tree, drop) { has_landed(result, tree, pane, drop) }
+
+  // It adds no other divider, and adds that one at most once for each place that the target has.
+  claim every id: DividerId { id == divider or splits(result, id) <= splits(tree, id) }
+  claim splits(result, divider) - splits(tree, divider)
+    <= if drop.target() is some(target) { places(tree, target) } else { 1 }
 
   if drop is :edge(side) { return attach(without(tree, pane), pane, side, 4, divider) }
 

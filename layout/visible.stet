@@ -4,7 +4,7 @@
 import ./geometry { Axis, Extent, Length, Pixels, Rect }
 import ./pane { PaneId, Panes, find, has_room, is_open, minimum_of }
 import ./share { Ratio, divide }
-import ./tree { DividerId, Tree, places }
+import ./tree { DividerId, Tree, places, splits }
 
 pub type Node = leaf(Leaf) | branch(Branch)
 
@@ -33,6 +33,39 @@ pub spec fn appearances(node: Node, pane: PaneId) -> Int {
     :leaf(leaf) => leaf.tabs.count_of(pane)
     :branch(branch) => appearances(branch.first, pane) + appearances(branch.second, pane)
   }
+}
+
+// How many of a node's branches have this divider.
+pub spec fn branches(node: Node, divider: DividerId) -> Int {
+  claim result >= 0
+
+  :branch(branch) = node else return 0
+  inside = branches(branch.first, divider) + branches(branch.second, divider)
+  if branch.divider == divider { inside + 1 } else { inside }
+}
+
+pub spec fn has_unique_ids(node: Node) -> Bool {
+  every id: DividerId { branches(node, id) <= 1 }
+}
+
+// Returns the way that a divider moves, or none if it isn't in the node.
+pub spec fn axis_of(node: Node, divider: DividerId) -> Axis? {
+  claim (result is none) == (branches(node, divider) == 0)
+
+  :branch(branch) = node else return none
+  if branch.divider == divider { return branch.axis }
+  axis_of(branch.first, divider) else axis_of(branch.second, divider)
+}
+
+// Returns a divider's left or top edge when the node fills `rect`, or 0 if it isn't in the node.
+pub spec fn position_of(node: Node, rect: Rect, divider: DividerId) -> Int {
+  claim branches(node, divider) > 0 or result == 0
+
+  :branch(branch) = node else return 0
+  parts = branch.cut(rect)
+  if branch.divider == divider { return parts.divider.start(branch.axis) }
+  if branches(branch.first, divider) > 0 { return position_of(branch.first, parts.first, divider) }
+  position_of(branch.second, parts.second, divider)
 }
 
 // Whether the panes could all have their minimums in `length`, with the dividers in just the right
@@ -107,6 +140,10 @@ pub fn open_part(tree: Tree, panes: Panes, thickness: Pixels) -> Node? {
 
   claim if result is some(node) {
     every axis: Axis { is_measured(node, axis, panes) }
+  }
+
+  claim if result is some(node) {
+    every id: DividerId { branches(node, id) <= splits(tree, id) }
   }
 
   match tree {
