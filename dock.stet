@@ -10,7 +10,7 @@ import ./layout/frame {
 import ./layout/geometry { Axis, Extent, Pixels, Rect, max_pixels }
 import ./layout/pane { Pane, PaneId, Panes, find, selected_at }
 import ./layout/place { has_landed, keeps_places }
-import ./layout/tree { DividerId, Drop, Tree, docked, places, splits, without }
+import ./layout/tree { DividerId, Drop, Ratios, Tree, docked, places, splits, with_ratios, without }
 import ./layout/visible {
   Node, axis_of, could_fit, leaf_of, minimum_is_needed, open_part, position_of,
 }
@@ -269,7 +269,17 @@ export fn Layout.maximized_pane(self) -> PaneId? {
 // Moves a divider so that its left or top edge is as near to `position` as the minimums allow. It
 // pushes other dividers if it has to, and those stay where they're pushed.
 export fn Layout.drag(edit self, divider: DividerId, position: Int) fails Problem {
+  claim fails == ((old self).divider_axis(divider) is none)
   claim if fails { identical(self, old self) } else { @maximized is none }
+
+  // The panes, the tabs and the groups stay as they were, and so does any split that's off screen.
+  claim identical(@panes, old @panes)
+  claim if succeeds {
+    any ratios: Ratios {
+      @tree == with_ratios(old @tree, ratios)
+        and every id, _ in ratios { (old self).divider_axis(id) is not none }
+    }
+  }
 
   root = @on_screen() else fail :unknown_divider
   ratios = dragged(root, @window, divider, position) else fail :unknown_divider

@@ -7,7 +7,7 @@
 import ./geometry { Axis, Pixels, Rect }
 import ./share { Ratio }
 import ./tree { DividerId, Ratios }
-import ./visible { Branch, Node }
+import ./visible { Branch, Node, axis_of, branches }
 
 // A divider that a drag may move, and the pixels that the panes just beyond it have to spare.
 data Link { divider: DividerId, position: Pixels, spare: Pixels }
@@ -21,6 +21,11 @@ type Positions = Map<DividerId, Pixels>
 // Returns the new ratios that take a divider as near to `position` as it can go, or none if it
 // isn't on screen.
 pub fn dragged(root: Node, window: Rect, divider: DividerId, position: Int) -> Ratios? {
+  claim (result is none) == (branches(root, divider) == 0)
+  claim if result is some(ratios) {
+    every id: DividerId { not ratios.has(id) or branches(root, id) > 0 }
+  }
+
   track = try find_track(root, window, divider)
   var ratios = Ratios()
   refit(root, window, window, track.positions_for(position), edit ratios)
@@ -28,6 +33,8 @@ pub fn dragged(root: Node, window: Rect, divider: DividerId, position: Int) -> R
 }
 
 fn find_track(node: Node, rect: Rect, divider: DividerId) -> Track? {
+  claim result?.axis == axis_of(node, divider)
+
   :branch(branch) = node else return none
   axis = branch.axis
   parts = branch.cut(rect)
@@ -72,6 +79,10 @@ fn Track.positions_for(self, wanted: Int) -> Positions {
 // Fits a node that was in `before` into `after`, with each divider as near as the minimums allow to
 // where `positions` has it, or else to where it was.
 fn refit(node: Node, before: Rect, after: Rect, positions: Positions, edit ratios: Ratios) {
+  claim every id: DividerId {
+    branches(node, id) > 0 or ratios.get(id) == (old ratios).get(id)
+  }
+
   :branch(branch) = node else return
   old_parts = branch.cut(before)
   wanted = positions.get(branch.divider) else old_parts.divider.start(branch.axis)

@@ -58,8 +58,20 @@ pub spec fn splits(tree: Tree, divider: DividerId) -> Int {
 
 pub type Ratios = Map<DividerId, Ratio>
 
+// Returns the same groups and splits, with new ratios for the splits that `ratios` names.
+pub spec fn with_ratios(tree: Tree, ratios: Ratios) -> Tree {
+  :split(split) = tree else return tree
+  :split(Split {
+    ..split,
+    ratio: ratios.get(split.divider) else split.ratio,
+    first: with_ratios(split.first, ratios),
+    second: with_ratios(split.second, ratios),
+  })
+}
+
 // Changes the ratios of the splits that `ratios` names.
 pub fn Tree.set_ratios(edit self, ratios: Ratios) {
+  claim self == with_ratios(old self, ratios)
   claim every id: PaneId { places(self, id) == places(old self, id) }
   claim every id: DividerId { splits(self, id) == splits(old self, id) }
 

@@ -4,7 +4,7 @@
 import ./geometry { Axis, Extent, Length, Pixels, Rect }
 import ./pane { PaneId, Panes, find, has_room, is_open, minimum_of }
 import ./share { Ratio, divide }
-import ./tree { DividerId, Tree, places, splits }
+import ./tree { DividerId, Ratios, Tree, places, splits, with_ratios }
 
 pub type Node = leaf(Leaf) | branch(Branch)
 
@@ -162,6 +162,36 @@ pub fn open_part(tree: Tree, panes: Panes, thickness: Pixels) -> Node? {
         second,
       })
     }
+  }
+}
+
+// Returns the same node, with new ratios for the branches that `ratios` names.
+pub spec fn adjusted(node: Node, ratios: Ratios) -> Node {
+  claim result.minimum() == node.minimum()
+  claim every id: DividerId {
+    branches(result, id) == branches(node, id) and axis_of(result, id) == axis_of(node, id)
+  }
+
+  :branch(branch) = node else return node
+  :branch(Branch {
+    ..branch,
+    ratio: ratios.get(branch.divider) else branch.ratio,
+    first: adjusted(branch.first, ratios),
+    second: adjusted(branch.second, ratios),
+  })
+}
+
+// New ratios in the tree are the same new ratios on screen, and change nothing else there.
+pub proof fn ratios_reach_the_screen(tree: Tree, ratios: Ratios, panes: Panes, thickness: Pixels) {
+  claim if open_part(tree, panes, thickness) returns before
+      and open_part(with_ratios(tree, ratios), panes, thickness) returns after {
+    if before is some(node) { after == adjusted(node, ratios) } else { after is none }
+  }
+
+  unfold open_part
+  if tree is :split(split) {
+    ratios_reach_the_screen(split.first, ratios, panes, thickness)
+    ratios_reach_the_screen(split.second, ratios, panes, thickness)
   }
 }
 
