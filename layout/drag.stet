@@ -4,10 +4,12 @@
 // the splits around it. The second leaves each other divider where it is on screen, unless a
 // minimum forces it along.
 
+part proofs/passes
+
 import ./geometry { Axis, Pixels, Rect }
 import ./share { Ratio }
 import ./tree { DividerId, Ratios }
-import ./visible { Branch, Node, axis_of, branches }
+import ./visible { Branch, Node, Parts, axis_of, branches, has_unique_ids, position_of }
 
 // A divider that a drag may move, and the pixels that the panes just beyond it have to spare.
 data Link { divider: DividerId, position: Pixels, spare: Pixels }
@@ -34,6 +36,11 @@ pub fn dragged(root: Node, window: Rect, divider: DividerId, position: Int) -> R
 
 fn find_track(node: Node, rect: Rect, divider: DividerId) -> Track? {
   claim result?.axis == axis_of(node, divider)
+  claim if result is some(track) and has_unique_ids(node) {
+    track.position == position_of(node, rect, divider)
+      and is_chain(track.forward, node, rect, Way { divider, axis: track.axis, is_forward: true })
+      and is_chain(track.back, node, rect, Way { divider, axis: track.axis, is_forward: false })
+  }
 
   :branch(branch) = node else return none
   axis = branch.axis
@@ -63,11 +70,23 @@ fn spare(node: Node, rect: Rect, axis: Axis) -> Pixels {
 
 // Each link takes what it can of the distance, and passes the rest on to the next.
 fn Track.positions_for(self, wanted: Int) -> Positions {
+  spec ahead = @links(wanted > @position)
+  spec distance = min((wanted - @position).abs(), total_spare(ahead))
+
+  claim every id: DividerId {
+    result.get(id) == pushed_to(ahead, wanted > @position, distance, id)
+  }
+
   is_forward = wanted > @position
   links = if is_forward { @forward[..] } else { @back[..] }
   var remaining = min((i128(wanted) - @position).abs(), links.sum(link => i128(link.spare)))
   var positions = Positions()
-  for link in links {
+  for at, link in links {
+    invariant remaining == max(distance - total_spare(links[..at]), 0)
+    invariant every id: DividerId {
+      positions.get(id) == pushed_to(links[..at], is_forward, distance, id)
+    }
+
     moved = if is_forward { link.position + remaining } else { link.position - remaining }
     positions[link.divider] = Pixels.of(moved) else panic("spare pixels are inside the window")
     remaining -= min(remaining, link.spare)
@@ -83,6 +102,10 @@ fn refit(node: Node, before: Rect, after: Rect, positions: Positions, edit ratio
     branches(node, id) > 0 or ratios.get(id) == (old ratios).get(id)
   }
 
+  claim if has_unique_ids(node) and every id, _ in old ratios { branches(node, id) == 0 } {
+    is_refitted(node, before, after, positions, ratios)
+  }
+
   :branch(branch) = node else return
   old_parts = branch.cut(before)
   wanted = positions.get(branch.divider) else old_parts.divider.start(branch.axis)
@@ -91,11 +114,17 @@ fn refit(node: Node, before: Rect, after: Rect, positions: Positions, edit ratio
   // A ratio that still gives the right answer is kept. A minimum may be overruling it for now, and
   // it's what the user chose for a larger window.
   if parts != branch.cut(after) {
+    proof saved_ratio_gives_the_cut(branch, after, wanted)
     ratios[branch.divider] = ratio_at(branch, after, parts.divider.start(branch.axis))
   }
 
   refit(branch.first, old_parts.first, parts.first, positions, edit ratios)
+  spec so_far = ratios
   refit(branch.second, old_parts.second, parts.second, positions, edit ratios)
+  proof if has_unique_ids(node) and every id, _ in old ratios { branches(node, id) == 0 } {
+    prove cut_with(branch, ratios, after) == parts
+    other_ratios_are_ignored(branch.first, old_parts.first, parts.first, positions, so_far, ratios)
+  }
 }
 
 // Returns a ratio that would put the branch's divider as near to `position` as `rect` allows.

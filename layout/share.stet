@@ -25,6 +25,11 @@ pub fn divide(
   // Neither side has pixels to spare while the other is short of them.
   claim if length <= needed { result.first <= minimums.0 and result.second <= minimums.1 }
 
+  // A ratio that's in pixels is followed to the pixel, as far as the minimums allow.
+  claim if length >= needed and ratio.first + thickness + ratio.second == length {
+    result.first == max(minimums.0, min(ratio.first, length - thickness - minimums.1))
+  }
+
   divider = min(thickness, length)
   room = length - divider
   first = if room - minimums.0 >= minimums.1 {
