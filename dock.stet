@@ -8,11 +8,13 @@ import ./layout/frame {
   Frame, has_pixel, keeps_minimums, lay_out, layers, shows_latest_tabs, times_drawn, times_shown,
 }
 import ./layout/geometry { Axis, Extent, Pixels, Rect, max_pixels }
+import ./layout/moves { Drag }
 import ./layout/pane { Pane, PaneId, Panes, find, selected_at }
 import ./layout/place { has_landed, keeps_places }
 import ./layout/tree { DividerId, Drop, Ratios, Tree, docked, places, splits, with_ratios, without }
 import ./layout/visible {
   Node, axis_of, could_fit, leaf_of, minimum_is_needed, open_part, position_of,
+  ratios_reach_the_screen,
 }
 
 // Why a request was refused. A refused request changes nothing.
@@ -281,8 +283,23 @@ export fn Layout.drag(edit self, divider: DividerId, position: Int) fails Proble
     }
   }
 
+  // **A divider follows my mouse,** and pushes others only when it has to.
+  claim if succeeds and @on_screen() returns screen {
+    (old self).on_screen() is some(before)
+      and screen is some(after)
+      and Drag {
+        before,
+        after,
+        window: @window,
+        panes: @panes,
+        divider,
+        wanted: position,
+      }.is_best()
+  }
+
   root = @on_screen() else fail :unknown_divider
   ratios = dragged(root, @window, divider, position) else fail :unknown_divider
+  proof ratios_reach_the_screen(@tree, ratios, @panes, @divider_thickness)
   @tree.set_ratios(ratios)
 
   // A pane that was closed while it was maximized would otherwise reopen on top of this change.

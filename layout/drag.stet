@@ -4,12 +4,16 @@
 // the splits around it. The second leaves each other divider where it is on screen, unless a
 // minimum forces it along.
 
-part proofs/passes
+part proofs/passes, proofs/pushes
 
 import ./geometry { Axis, Pixels, Rect }
+import ./moves { Drag, Moves, allows, move_of }
+import ./pane { Panes }
 import ./share { Ratio }
 import ./tree { DividerId, Ratios }
-import ./visible { Branch, Node, Parts, axis_of, branches, has_unique_ids, position_of }
+import ./visible {
+  Branch, Node, Parts, adjusted, axis_of, branches, has_unique_ids, is_measured, position_of,
+}
 
 // A divider that a drag may move, and the pixels that the panes just beyond it have to spare.
 data Link { divider: DividerId, position: Pixels, spare: Pixels }
@@ -28,19 +32,34 @@ pub fn dragged(root: Node, window: Rect, divider: DividerId, position: Int) -> R
     every id: DividerId { not ratios.has(id) or branches(root, id) > 0 }
   }
 
+  claim if result is some(ratios) { are_best(ratios, root, window, divider, position) }
+
   track = try find_track(root, window, divider)
+  positions = track.positions_for(position)
   var ratios = Ratios()
-  refit(root, window, window, track.positions_for(position), edit ratios)
+  refit(root, window, window, positions, edit ratios)
+  proof passes_are_best(root, window, divider, position, track, positions, ratios)
   ratios
+}
+
+// Whether these ratios make the best drag, if the node is one that a layout could have on screen.
+pub spec fn are_best(
+  ratios: Ratios,
+  root: Node,
+  window: Rect,
+  divider: DividerId,
+  wanted: Int,
+) -> Bool {
+  every panes: Panes {
+    if has_unique_ids(root) and every axis: Axis { is_measured(root, axis, panes) } {
+      Drag { before: root, after: adjusted(root, ratios), window, panes, divider, wanted }.is_best()
+    }
+  }
 }
 
 fn find_track(node: Node, rect: Rect, divider: DividerId) -> Track? {
   claim result?.axis == axis_of(node, divider)
-  claim if result is some(track) and has_unique_ids(node) {
-    track.position == position_of(node, rect, divider)
-      and is_chain(track.forward, node, rect, Way { divider, axis: track.axis, is_forward: true })
-      and is_chain(track.back, node, rect, Way { divider, axis: track.axis, is_forward: false })
-  }
+  claim if result is some(track) and has_unique_ids(node) { track.is_for(node, rect, divider) }
 
   :branch(branch) = node else return none
   axis = branch.axis
@@ -70,21 +89,16 @@ fn spare(node: Node, rect: Rect, axis: Axis) -> Pixels {
 
 // Each link takes what it can of the distance, and passes the rest on to the next.
 fn Track.positions_for(self, wanted: Int) -> Positions {
-  spec ahead = @links(wanted > @position)
-  spec distance = min((wanted - @position).abs(), total_spare(ahead))
-
-  claim every id: DividerId {
-    result.get(id) == pushed_to(ahead, wanted > @position, distance, id)
-  }
+  claim @plans(result, wanted)
 
   is_forward = wanted > @position
   links = if is_forward { @forward[..] } else { @back[..] }
   var remaining = min((i128(wanted) - @position).abs(), links.sum(link => i128(link.spare)))
   var positions = Positions()
   for at, link in links {
-    invariant remaining == max(distance - total_spare(links[..at]), 0)
+    invariant remaining == max(@distance(wanted) - total_spare(links[..at]), 0)
     invariant every id: DividerId {
-      positions.get(id) == pushed_to(links[..at], is_forward, distance, id)
+      positions.get(id) == pushed_to(links[..at], is_forward, @distance(wanted), id)
     }
 
     moved = if is_forward { link.position + remaining } else { link.position - remaining }

@@ -84,3 +84,7 @@ pub spec fn Drag.pushes_only_as_needed(self) -> Bool {
     }
   }
 }
+
+pub spec fn Drag.is_best(self) -> Bool {
+  @squeezes_nothing() and @follows_the_mouse() and @pushes_only_as_needed()
+}

@@ -38,6 +38,7 @@ pub spec fn appearances(node: Node, pane: PaneId) -> Int {
 // How many of a node's branches have this divider.
 pub spec fn branches(node: Node, divider: DividerId) -> Int {
   claim result >= 0
+  claim result == 0 or Int.min_value() <= divider <= Int.max_value()
 
   :branch(branch) = node else return 0
   inside = branches(branch.first, divider) + branches(branch.second, divider)
@@ -200,6 +201,8 @@ pub fn leaf_of(take tabs: List<PaneId>, panes: Panes) -> Node? {
   claim if result is some(node) {
     every axis: Axis { is_measured(node, axis, panes) }
   }
+
+  claim result is not some(:branch(_))
 
   if tabs.is_empty() { return none }
 

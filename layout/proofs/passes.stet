@@ -61,8 +61,26 @@ spec fn pushed_to(links: [Link], is_forward: Bool, distance: Int, id: DividerId)
 
 // Whether the links are those of the splits around the dragged divider.
 spec fn is_chain(links: [Link], node: Node, rect: Rect, way: Way) -> Bool {
-  total_spare(links) == reach(node, rect, way) and every distance: Int, id: DividerId {
+  total_spare(links) == reach(node, rect, way) and every distance: i128, id: DividerId {
     pushed_to(links, way.is_forward, distance, id) == planned(node, rect, way, distance, id)
+  }
+}
+
+spec fn Track.is_for(self, node: Node, rect: Rect, divider: DividerId) -> Bool {
+  @position == position_of(node, rect, divider)
+    and is_chain(@forward, node, rect, Way { divider, axis: @axis, is_forward: true })
+    and is_chain(@back, node, rect, Way { divider, axis: @axis, is_forward: false })
+}
+
+// How far the dragged divider goes.
+spec fn Track.distance(self, wanted: Int) -> Int {
+  min((wanted - @position).abs(), total_spare(@links(wanted > @position)))
+}
+
+spec fn Track.plans(self, positions: Positions, wanted: Int) -> Bool {
+  is_forward = wanted > @position
+  every id: DividerId {
+    positions.get(id) == pushed_to(@links(is_forward), is_forward, @distance(wanted), id)
   }
 }
 
