@@ -7,7 +7,7 @@ import ./layout/drag { dragged }
 import ./layout/frame {
   Frame, has_pixel, keeps_minimums, lay_out, layers, shows_latest_tabs, times_drawn, times_shown,
 }
-import ./layout/geometry { Axis, Extent, Pixels, Rect, max_pixels }
+import ./layout/geometry { Axis, Extent, Length, Pixels, Rect, max_pixels }
 import ./layout/moves { Drag }
 import ./layout/pane { Pane, PaneId, Panes, find, selected_at }
 import ./layout/place { has_landed, keeps_places }
@@ -194,6 +194,15 @@ export fn Layout.preview(self, pane: PaneId, drop: Drop) -> Preview fails Proble
     any group in result.frame.groups { group.tabs.has(pane) and group.rect == result.rect }
   }
 
+  // `fits` says whether the window is large enough, and then no pane is squeezed.
+  claim if succeeds {
+    result.fits == every axis: Axis { @window.length(axis) >= result.frame.minimum.along(axis) }
+  }
+
+  claim if succeeds and result.fits {
+    every axis: Axis { keeps_minimums(result.frame.groups, axis, @panes) }
+  }
+
   var draft = copy self
   draft.dock(pane, drop)
   frame = draft.frame()
@@ -351,10 +360,20 @@ export fn Layout.frame(self) -> Frame {
     }
   }
 
+  // And `result.minimum` asks for no more than any such window has.
+  claim if @on_screen() is some(root) {
+    every axis: Axis, length: Length {
+      if could_fit(root, length, axis, @panes) { result.minimum.along(axis) <= length }
+    }
+  }
+
   root = @on_screen()
   proof if root is some(node) {
-    minimum_is_needed(node, @window.width, :horizontal, @panes)
-    minimum_is_needed(node, @window.height, :vertical, @panes)
+    prove every axis: Axis, length: Length {
+      if could_fit(node, length, axis, @panes) { node.minimum().along(axis) <= length }
+    } by {
+      minimum_is_needed(node, length, axis, @panes)
+    }
   }
 
   lay_out(root, @window, @panes)
