@@ -6,7 +6,7 @@
 
 part proofs/passes, proofs/pushes
 
-import ./geometry { Axis, Pixels, Rect }
+import ./geometry { Axis, Pixels, Rect, max_pixels }
 import ./moves { Drag, Moves, allows, move_of }
 import ./pane { Panes }
 import ./share { Ratio }
@@ -27,6 +27,7 @@ type Positions = Map<DividerId, Pixels>
 // Returns the new ratios that take a divider as near to `position` as it can go, or none if it
 // isn't on screen.
 pub fn dragged(root: Node, window: Rect, divider: DividerId, position: Int) -> Ratios? {
+  claim never panics except ["deep recursion"]
   claim (result is none) == (branches(root, divider) == 0)
   claim if result is some(ratios) {
     every id: DividerId { not ratios.has(id) or branches(root, id) > 0 }
@@ -60,6 +61,9 @@ pub spec fn are_best(
 fn find_track(node: Node, rect: Rect, divider: DividerId) -> Track? {
   claim result?.axis == axis_of(node, divider)
   claim if result is some(track) and has_unique_ids(node) { track.is_for(node, rect, divider) }
+  claim if result is some(track) {
+    track.stays_in(rect.start(track.axis), rect.start(track.axis) + rect.length(track.axis))
+  }
 
   :branch(branch) = node else return none
   axis = branch.axis
@@ -89,6 +93,9 @@ fn spare(node: Node, rect: Rect, axis: Axis) -> Pixels {
 
 // Each link takes what it can of the distance, and passes the rest on to the next.
 fn Track.positions_for(self, wanted: Int) -> Positions {
+  proved require @stays_in(0, max_pixels)
+
+  claim never panics
   claim @plans(result, wanted)
 
   is_forward = wanted > @position

@@ -72,6 +72,16 @@ spec fn Track.is_for(self, node: Node, rect: Rect, divider: DividerId) -> Bool {
     and is_chain(@back, node, rect, Way { divider, axis: @axis, is_forward: false })
 }
 
+// Whether each link is between `start` and `end`, however far it's pushed.
+spec fn Track.stays_in(self, start: Int, end: Int) -> Bool {
+  (every at, link in @forward {
+    link.position + total_spare(@forward) - total_spare(@forward[..at]) <= end
+  })
+    and every at, link in @back {
+      link.position - total_spare(@back) + total_spare(@back[..at]) >= start
+    }
+}
+
 // How far the dragged divider goes.
 spec fn Track.distance(self, wanted: Int) -> Int {
   min((wanted - @position).abs(), total_spare(@links(wanted > @position)))
