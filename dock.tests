@@ -89,6 +89,10 @@ test "a request has to name the right panes" {
   expect layout.dock(1, :into(9)) fails :unknown_pane
   expect layout.dock(1, :into(5)) fails :closed_pane
   expect layout.select(5) fails :closed_pane
+  expect layout.select(9) fails :unknown_pane
+  expect layout.maximize(9) fails :unknown_pane
+  expect layout.close(9) fails :unknown_pane
+  expect layout.reopen(9) fails :unknown_pane
 }
 
 test "a closed pane's space goes to its neighbor, and its divider goes" {
@@ -369,6 +373,11 @@ test "only a divider that's on screen can be dragged" {
   divider = layout.frame().dividers[0].id
   if each(true, false) { layout.close(1) } else { layout.maximize(1) }
   expect layout.drag(divider, 10) fails :unknown_divider
+}
+
+test "a window with no open pane has no divider to drag" {
+  var layout = at_startup()
+  expect layout.drag(0, 10) fails :unknown_divider
 }
 
 test "a pane that was closed while maximized reopens in its place after a drag" {

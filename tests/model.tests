@@ -138,7 +138,7 @@ fn Model.cut(self, fork: Fork, rect: Rect) -> (Rect, Rect, Rect) {
   room = max(length - @thickness, 0)
   needs = (@needed(fork.first, split.axis), @needed(fork.second, split.axis))
   first = if needs.0 + needs.1 > room {
-    room * needs.0 / (needs.0 + needs.1)
+    Int(i128(room) * needs.0 / (needs.0 + needs.1))
   } else {
     (room * split.share / split.whole).clamp(needs.0, room - needs.1)
   }

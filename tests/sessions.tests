@@ -3,7 +3,7 @@
 import random
 import /dock { Layout }
 import /layout/frame { Frame, Group }
-import /layout/geometry { Axis, Extent, Rect }
+import /layout/geometry { Axis, Extent, Rect, max_pixels }
 import /layout/tree { Beside, Drop, Side }
 import ./drag_model { positions_after_drag, span_of, touches }
 import ./model { Model }
@@ -19,9 +19,7 @@ type Session {
 }
 
 // At first, the window is `side` pixels each way, and each pane needs `minimum` each way.
-fn Session.new(seed: u64, side: Int, minimum: Int) -> Session {
-  var rng = random.new(seed)
-  thickness = rng.below(4)
+fn Session.new(take rng: random.Rng, side: Int, minimum: Int, thickness: Int) -> Session {
   var layout = Layout.new(side, side, thickness)
   for pane in 0..pane_count { layout.add(pane, minimum, minimum) }
   minimums = List.filled(pane_count, Extent { width: minimum, height: minimum })
@@ -39,11 +37,8 @@ fn Session.step(edit self) {
       @model.close(pane)
     }
     16..=18 => @reopen(pane)
-    19 => {
-      @model.window = Rect { x: 0, y: 0, width: @rng.below(90), height: @rng.below(90) }
-      @layout.resize(@model.window.width, @model.window.height)
-    }
-    20 => @set_minimum(pane)
+    19 => @resize(@rng.below(90), @rng.below(90))
+    20 => @set_minimum(pane, Extent { width: @rng.below(15), height: @rng.below(15) })
     21 => if @model.open.has(pane) {
       @layout.maximize(pane)
       @model.maximized = pane
@@ -64,8 +59,12 @@ fn Session.step(edit self) {
   }
 }
 
-fn Session.set_minimum(edit self, pane: Int) {
-  minimum = Extent { width: @rng.below(15), height: @rng.below(15) }
+fn Session.resize(edit self, width: Int, height: Int) {
+  @layout.resize(width, height)
+  @model.window = Rect { x: 0, y: 0, width, height }
+}
+
+fn Session.set_minimum(edit self, pane: Int, minimum: Extent) {
   @layout.set_minimum(pane, minimum.width, minimum.height)
   @model.minimums[pane] = minimum
 }
@@ -184,7 +183,9 @@ fn Session.check_frame(edit self) {
 }
 
 fn run_session(seed: u64, side: Int, minimum: Int) {
-  var session = Session(seed, side, minimum)
+  var rng = random.new(seed)
+  thickness = rng.below(4)
+  var session = Session(rng, side, minimum, thickness)
   for _ in 0..100 {
     session.step()
     session.check_frame()
@@ -200,3 +201,32 @@ test "the models also agree when panes may shrink to nothing" (seed: u64) {
 }
 
 test "the models also agree in a window that's too small" (seed: u64) { run_session(seed, 12, 4) }
+
+const extreme_sizes = [0, 1, max_pixels / 8, max_pixels / 2, max_pixels - 1, max_pixels]
+
+fn extreme_size(edit rng: random.Rng) -> Int { extreme_sizes[rng.below(extreme_sizes.size)] }
+
+// It's too far to go a pixel at a time, so the model is told where the dividers ended up.
+fn Session.drag_far(edit self) {
+  divider = @rng.choice(@layout.frame().dividers) else return
+  targets = [Int.min_value(), extreme_size(edit @rng), Int.max_value()]
+  @layout.drag(divider.id, targets[@rng.below(targets.size)])
+  @model.move_dividers(@layout.frame().dividers.map(it => Int(it.rect.start(it.axis))))
+}
+
+test "the frame is still the model's with the largest and smallest sizes" (seed: u64) {
+  var rng = random.new(seed)
+  var session = Session(random.new(seed), max_pixels, 0, extreme_size(edit rng))
+  for _ in 0..50 {
+    pane = rng.below(pane_count)
+    size = Extent { width: extreme_size(edit rng), height: extreme_size(edit rng) }
+    match rng.below(8) {
+      0 => session.resize(size.width, size.height)
+      1 => session.set_minimum(pane, size)
+      2..=4 => session.dock(pane)
+      else => session.drag_far()
+    }
+
+    session.check_frame()
+  }
+}
