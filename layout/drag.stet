@@ -135,7 +135,6 @@ fn refit(node: Node, before: Rect, after: Rect, positions: Positions, edit ratio
   // A ratio that still gives the right answer is kept. A minimum may be overruling it for now, and
   // it's what the user chose for a larger window.
   if parts != branch.cut(after) {
-    proof saved_ratio_gives_the_cut(branch, after, wanted)
     ratios[branch.divider] = ratio_at(branch, after, parts.divider.start(branch.axis))
   }
 

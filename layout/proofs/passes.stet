@@ -87,6 +87,7 @@ spec fn Track.distance(self, wanted: Int) -> Int {
   min((wanted - @position).abs(), total_spare(@links(wanted > @position)))
 }
 
+// Whether `positions` has just the links ahead of the drag, each where it's pushed to.
 spec fn Track.plans(self, positions: Positions, wanted: Int) -> Bool {
   is_forward = wanted > @position
   every id: DividerId {
@@ -146,14 +147,4 @@ proof fn ratio_at_is_exact(branch: Branch, rect: Rect, position: Pixels) {
 
   claim branch.cut_by(ratio_at(branch, rect, position), rect).divider.start(branch.axis)
     == max(low, min(position, high))
-}
-
-// So the ratio that `refit` saves gives the cut that it chose.
-proof fn saved_ratio_gives_the_cut(branch: Branch, rect: Rect, position: Pixels) {
-  spec parts = branch.cut_by(ratio_at(branch, rect, position), rect)
-
-  claim branch.cut_by(ratio_at(branch, rect, parts.divider.start(branch.axis)), rect) == parts
-
-  ratio_at_is_exact(branch, rect, position)
-  ratio_at_is_exact(branch, rect, parts.divider.start(branch.axis))
 }

@@ -1,5 +1,5 @@
 // Why the two passes give the best drag that the minimums allow. Each lemma follows the second pass
-// down the tree, and `Push.step` has what it does at one branch.
+// down the tree, and `step` has what it does at one branch.
 
 part of drag
 
@@ -193,12 +193,15 @@ proof fn push_is_least(
     step(push, branch, before, after)
     moves_are_limited(branch.first, was.first, push.way, push.panes, moves, start, first_end)
     moves_are_limited(branch.second, was.second, push.way, push.panes, moves, second_start, end)
+
+    // The other moves take this divider at least as far, so the same holds for both sides.
     prove min(own, 0) <= start_move(was.divider, now.divider, branch.axis) <= max(own, 0)
     push_is_least(push, branch.first, was.first, now.first, moves, start, first_end, id)
     push_is_least(push, branch.second, was.second, now.second, moves, second_start, end, id)
   }
 }
 
+// Whether the passes were given this drag, and went as far as was asked or as the window allows.
 spec fn Push.is_for(self, drag: Drag) -> Bool {
   asked = drag.wanted - position_of(drag.before, drag.window, drag.divider)
   @reaches(drag.before, drag.window, drag.window)
