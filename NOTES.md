@@ -40,6 +40,9 @@ The owner has decided the first three.
 - A group shows the open tab that was selected or docked most recently. Reopening doesn't select.
 - Closing a closed pane, or reopening an open one, does nothing and isn't refused.
 - A divider that was pushed stays there when the dragged one goes back.
+- A drag changes a split's proportions only if the old ones would put its divider in the wrong place,
+  so those that a small window is overruling come back when it grows.
+- A divider keeps its id while it's off screen, and no other divider ever gets that id.
 - A maximized pane is shown without the other tabs of its group. Docking any pane, selecting another
   or removing that one ends the maximize, and reopening another doesn't.
 - Closing a maximized pane shows the others. It reopens maximized, unless the user has docked,

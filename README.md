@@ -88,27 +88,59 @@ For every layout, and every window size:
   reaches outside it.
 - No pane is below its minimum if any positions of the dividers would give all of them theirs, or if
   the window is at least `frame.minimum`. That includes background tabs, and holds for widths and
-  heights separately.
+  heights separately. No smaller window has room for those minimums and the dividers.
+- Each open pane is a tab of exactly one group, unless another pane is maximized, and no closed pane
+  is shown. There's one divider fewer than there are groups, and no two have the same id.
+- Each group shows the open tab that was selected or docked most recently.
+- A drag takes its divider as near to the mouse as any moves of the dividers could, and moves each
+  other divider no more than it has to for that. It takes no pane below its minimum, or further below
+  it. That holds in a window that's too small, and with minimums of 0.
+- A drag leaves the panes, tabs and groups as they were, and the proportions of any split that's off
+  screen.
+- A drop puts its pane on the side or at the tab that was asked for. A new split gives it a half
+  beside a group, or a quarter at the window's edge.
+- A pane keeps its place, open or closed, until it's docked again or removed. Any two such panes stay
+  in the same order as tabs, or on the same sides of the same split. Only a drag changes that split's
+  proportions, so shrinking the window and growing it again changes nothing.
 - Closing an open pane and reopening it at once restores the whole layout. Restoring after a maximize
   also leaves the panes as they were.
 - Reopening a pane that hasn't been open since it was added, and then restoring and selecting it,
-  gives the same layout as a drop at the right edge. Reopening doesn't end another pane's maximize.
-- Each open pane is a tab of exactly one group, unless another pane is maximized, and no closed pane
-  is shown. There's one divider fewer than there are groups.
-- A preview has the frame that the drop gives, and is refused just when the drop is.
-- A refused request changes nothing.
-- No index or sum goes out of range, apart from counts such as the number of requests so far. Four
-  assumptions, such as that every pane in the tree has been added, are checked at run time.
+  gives the same layout as a drop at the right edge.
+- Docking, dragging, restoring, selecting another pane or removing that one ends a maximize. No other
+  request does, apart from another `maximize`, though it has no effect while its pane is closed.
+- A preview has the frame that the drop gives, and is refused just when the drop is. Its `fits` says
+  whether the window is at least that frame's `minimum`.
+- A request is refused just when a size is out of range, the pane to add exists already, or what it
+  names is unknown, isn't open when it has to be, or is a divider that's off screen. A refused request
+  changes nothing.
+- No index or sum goes out of range, apart from counts such as the number of requests so far.
+
+**The header calls some of these "not proved", but they are.** It says that of each `every method`
+claim on `Layout`, and those say what the other requests leave alone. `stet prove` and `stet release`
+prove each one for every method that it covers, and fail if a method breaks it.
+`stet prove dock.stet --list-claims -v` shows the verdict for each method.
+
+### Where the proofs stop
+- The claims about a drop and about keeping a place are about the tree of splits that a layout stores.
+  That the frame draws each pane on its side of a split, with the tabs in that order and in those
+  proportions, is only tested. The claims about where a drag leaves the dividers do reach the frame.
+- The claims are about calls that return. Three assumptions are checked at run time, and abort the
+  process if they fail: every pane in the tree has been added, a pane is on screen once it's docked,
+  and the minimums add up to less than 2^63. Running out of stack or memory isn't ruled out.
+- They're about the Stet source, and not the machine code or the C that passes values to it.
 
 ## What's only tested
-- How far a drag goes, and which dividers it pushes. Random sessions compare that with a model that
-  moves one pixel at a time.
-- That a drop lands on the side or at the tab that was asked for, which tab is in front, and a
-  preview's `fits`.
+Random sessions compare the whole frame, after each request, with a model of the layout and one that
+drags a pixel at a time. Some have windows that are too small, minimums of 0 or the largest sizes. They
+and the fixed tests cover:
+- The rectangles that a drop gives, and those of a pane that reopens after other changes.
 - How spare pixels, or a shortage, are shared out, and how thick dividers are.
-- Where a pane that was closed reopens after other changes.
+- That a drag keeps a split's proportions if they still put its divider in the right place.
 - That selecting a pane moves no rectangle.
-- The calls from C, by test/hosts.sh.
+- That a divider's id is never used again.
+- Which `dock_Problem` a refusal gives.
+
+test/hosts.sh tests the calls from C.
 
 ## Where things are
 | File | What it has |
@@ -118,5 +150,7 @@ For every layout, and every window size:
 | layout/visible.stet | The open part of that tree, with its minimums |
 | layout/share.stet, layout/frame.stet | Sharing out pixels, and the rectangles that result |
 | layout/drag.stet | Dragging and pushing dividers |
+| layout/place.stet, layout/moves.stet | What the claims mean by keeping a place, and by the best drag |
+| layout/proofs/ | The proof that a drag is the best one |
 | proved.stet | The rules that span several calls |
-| tests/, hosts/c/ | Random sessions and their model, and the demo and tests in C |
+| tests/, hosts/c/ | Random sessions and their models, and the demo and tests in C |

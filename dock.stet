@@ -40,7 +40,8 @@ pub data Preview {
   frame: Frame,
 }
 
-// The panes of one window.
+// The panes of one window. The C header lists its `every method` claims as not proved, but a
+// release proves each of them for every method that it covers.
 pub type Layout {
   window: Rect,
   divider_thickness: Pixels,

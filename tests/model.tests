@@ -1,4 +1,4 @@
-// A slow and plain layout, written from NOTES.md, that uses none of the library's logic. It has no
+// A slow and plain layout, which follows NOTES.md and uses none of the library's logic. It has no
 // tree to prune or repair. Each pane just lists the splits that it's in, and a split shows if it
 // has open panes on both sides.
 
