@@ -34,6 +34,10 @@ pub spec fn order_of(tabs: [PaneId], one: PaneId, other: PaneId) -> [PaneId] {
   tabs.filter(tab => tab == one or tab == other)
 }
 
+pub proof fn order_is_symmetric(tabs: [PaneId], one: PaneId, other: PaneId) {
+  claim order_of(tabs, one, other) == order_of(tabs, other, one)
+}
+
 // Whether any two panes other than `moved`, open or closed, are as they were to each other.
 pub spec fn keeps_places(after: Tree, before: Tree, moved: PaneId) -> Bool {
   every first: PaneId, second: PaneId {

@@ -3,7 +3,7 @@
 
 import ./geometry { Axis }
 import ./pane { PaneId }
-import ./place { can_take, has_landed, is_beside, keeps_places, order_of }
+import ./place { can_take, has_landed, is_beside, keeps_places, order_is_symmetric, order_of }
 import ./share { Ratio }
 
 // A layout never gives the same id to two dividers.
@@ -129,14 +129,18 @@ pub fn docked(tree: Tree, pane: PaneId, drop: Drop, divider: DividerId) -> Tree 
   }
 }
 
-fn docked_in_group(tabs: [PaneId], pane: PaneId, drop: Drop, divider: DividerId) -> Tree {
+// A drop calls this for every group, so inlining it saves time.
+inline fn docked_in_group(tabs: [PaneId], pane: PaneId, drop: Drop, divider: DividerId) -> Tree {
   claim keeps_places(result, :group(tabs), pane)
   claim if drop is not :edge(_) and can_take(:group(tabs), drop) {
     has_landed(result, :group(tabs), pane, drop)
   }
 
+  // The prover finds this without the lemma too, but only after a long search.
   prove every one: PaneId, other: PaneId {
     order_of(tabs, one, other) == order_of(tabs, other, one)
+  } by {
+    order_is_symmetric(tabs, one, other)
   }
 
   match drop {
