@@ -106,6 +106,8 @@ export fn Layout.new(width: Int, height: Int, divider_thickness: Int) -> Layout 
     result.divider_thickness == divider_thickness and result.panes.is_empty()
   }
 
+  claim if succeeds { result.maximized is none }
+
   Layout { window: window_of(width, height), divider_thickness: pixels(divider_thickness) }
 }
 
@@ -274,7 +276,10 @@ export fn Layout.restore(edit self) {
   @maximized = none
 }
 
+// Returns the pane that's shown alone, if there is one.
 export fn Layout.maximized_pane(self) -> PaneId? {
+  claim every id: PaneId { (result == id) == (@maximized == id and @is_open(id)) }
+
   if @maximized is some(pane) and @is_open(pane) { pane } else { none }
 }
 
@@ -332,6 +337,9 @@ export fn Layout.frame(self) -> Frame {
 
   claim result.dividers.size == max(result.groups.size - 1, 0)
 
+  // A closed pane is never shown, even if it was closed while it was maximized.
+  claim every id: PaneId { @is_open(id) or times_shown(result, id) == 0 }
+
   // An id names one divider, and it's drawn where the claims of `drag` take it to be.
   claim every id: DividerId {
     times_drawn(result, id) == if @divider_axis(id) is none { 0 } else { 1 }
@@ -367,6 +375,8 @@ export fn Layout.frame(self) -> Frame {
       if could_fit(root, length, axis, @panes) { result.minimum.along(axis) <= length }
     }
   }
+
+  claim if result.groups.is_empty() { result.minimum == Extent { width: 0, height: 0 } }
 
   root = @on_screen()
   proof if root is some(node) {
