@@ -5,7 +5,8 @@ must only panic explicitly
 
 import ./layout/drag { dragged }
 import ./layout/frame {
-  Frame, has_pixel, keeps_minimums, lay_out, layers, shows_latest_tabs, times_drawn, times_shown,
+  Frame, has_pixel, keeps_minimums, keeps_thickness, lay_out, layers, shows_latest_tabs,
+  times_drawn, times_shown,
 }
 import ./layout/geometry { Axis, Extent, Length, Pixels, Rect, max_pixels }
 import ./layout/moves { Drag }
@@ -348,6 +349,13 @@ export fn Layout.frame(self) -> Frame {
   claim every divider in result.dividers {
     @divider_axis(divider.id) == divider.axis
       and @divider_position(divider.id) == divider.rect.start(divider.axis)
+  }
+
+  // Dividers are as thick as the host asked, unless the window is too small.
+  claim every axis: Axis {
+    if @window.length(axis) >= result.minimum.along(axis) {
+      keeps_thickness(result.dividers, axis, @divider_thickness)
+    }
   }
 
   // Each group shows the tab that was selected or docked most recently.

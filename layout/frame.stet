@@ -3,7 +3,9 @@
 import ./geometry { Axis, Extent, Rect }
 import ./pane { PaneId, Panes, find, has_room, selected_at }
 import ./tree { DividerId }
-import ./visible { Node, appearances, axis_of, branches, has_unique_ids, is_measured, position_of }
+import ./visible {
+  Node, appearances, axis_of, branches, has_thickness, has_unique_ids, is_measured, position_of,
+}
 
 // One or more open panes that share a rectangle. `front` is the tab to show in it.
 pub data Group { rect: Rect, tabs: List<PaneId>, front: PaneId }
@@ -41,6 +43,13 @@ pub spec fn times_drawn(frame: Frame, id: DividerId) -> Int {
 // Whether every tab of every group has at least its pane's minimum.
 pub spec fn keeps_minimums(groups: [Group], axis: Axis, panes: Panes) -> Bool {
   every group in groups { has_room(group.rect.length(axis), axis, group.tabs, panes) }
+}
+
+// Whether every divider that moves along `axis` is this thick.
+pub spec fn keeps_thickness(dividers: [Divider], axis: Axis, thickness: Int) -> Bool {
+  every divider in dividers {
+    divider.axis != axis or divider.rect.length(axis) == thickness
+  }
 }
 
 // Whether each group's `front` is one of its tabs, and none of them was selected after it.
@@ -87,6 +96,15 @@ fn Frame.place(edit self, node: Node, rect: Rect, panes: Panes) {
   claim every axis: Axis {
     if is_measured(node, axis, panes) and rect.length(axis) >= node.minimum().along(axis) {
       if keeps_minimums(old @groups, axis, panes) { keeps_minimums(@groups, axis, panes) }
+    }
+  }
+
+  claim every axis: Axis, thickness: Int {
+    if is_measured(node, axis, panes)
+        and has_thickness(node, thickness)
+        and rect.length(axis) >= node.minimum().along(axis)
+        and keeps_thickness(old @dividers, axis, thickness) {
+      keeps_thickness(@dividers, axis, thickness)
     }
   }
 

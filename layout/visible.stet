@@ -109,6 +109,14 @@ pub spec fn is_measured(node: Node, axis: Axis, panes: Panes) -> Bool {
   }
 }
 
+// Whether each branch allows for a divider that's this thick.
+pub spec fn has_thickness(node: Node, thickness: Int) -> Bool {
+  :branch(branch) = node else return true
+  branch.thickness == thickness
+    and has_thickness(branch.first, thickness)
+    and has_thickness(branch.second, thickness)
+}
+
 // A stored minimum is no larger than it has to be.
 pub proof fn minimum_is_needed(node: Node, length: Int, axis: Axis, panes: Panes) {
   claim if is_measured(node, axis, panes) and could_fit(node, length, axis, panes) {
@@ -146,6 +154,8 @@ pub fn open_part(tree: Tree, panes: Panes, thickness: Pixels) -> Node? {
   claim if result is some(node) {
     every id: DividerId { branches(node, id) <= splits(tree, id) }
   }
+
+  claim if result is some(node) { has_thickness(node, thickness) }
 
   match tree {
     :group(tabs) => leaf_of(tabs.filter(tab => find(panes, tab).status is :open), panes)
