@@ -12,6 +12,7 @@ import ./layout/geometry { Axis, Extent, Length, Pixels, Rect, max_pixels }
 import ./layout/moves { Drag }
 import ./layout/pane { Pane, PaneId, Panes, find, selected_at }
 import ./layout/place { has_landed, keeps_places }
+import ./layout/sides { draws_places, places_are_drawn }
 import ./layout/tree { DividerId, Drop, Ratios, Tree, docked, places, splits, with_ratios, without }
 import ./layout/visible {
   Node, axis_of, could_fit, leaf_of, minimum_is_needed, open_part, position_of,
@@ -351,6 +352,9 @@ export fn Layout.frame(self) -> Frame {
       and @divider_position(divider.id) == divider.rect.start(divider.axis)
   }
 
+  // Panes are drawn where they belong: as tabs in that order, or on those sides of their divider.
+  claim if @on_screen() is some(root) { draws_places(result.groups, @tree, root, @window) }
+
   // Dividers are as thick as the host asked, unless the window is too small.
   claim every axis: Axis {
     if @window.length(axis) >= result.minimum.along(axis) {
@@ -395,7 +399,9 @@ export fn Layout.frame(self) -> Frame {
     }
   }
 
-  lay_out(root, @window, @panes)
+  frame = lay_out(root, @window, @panes)
+  proof if root is some(node) { places_are_drawn(frame.groups, @tree, node, @window) }
+  frame
 }
 
 // A pane that was never added isn't open.

@@ -2,6 +2,7 @@
 
 import ./geometry { Axis, Extent, Rect }
 import ./pane { PaneId, Panes, find, has_room, selected_at }
+import ./sides { is_leaf_in }
 import ./tree { DividerId }
 import ./visible {
   Node, appearances, axis_of, branches, has_thickness, has_unique_ids, is_measured, position_of,
@@ -90,6 +91,7 @@ fn Frame.place(edit self, node: Node, rect: Rect, panes: Panes) {
     }
   }
 
+  claim every group in @groups { (old @groups).has(group) or is_leaf_in(node, rect, group) }
   claim @groups.size - @dividers.size == old (@groups.size - @dividers.size) + 1
   claim @minimum == old @minimum
   claim if shows_latest_tabs(old @groups, panes) { shows_latest_tabs(@groups, panes) }

@@ -3,7 +3,9 @@
 
 import ./geometry { Axis, Extent, Length, Pixels, Rect }
 import ./pane { PaneId, Panes, find, has_room, is_open, minimum_of }
+import ./place { order_of }
 import ./share { Ratio, divide }
+import ./sides { follows_tree }
 import ./tree { DividerId, Ratios, Tree, places, splits, with_ratios }
 
 pub type Node = leaf(Leaf) | branch(Branch)
@@ -29,6 +31,8 @@ pub fn Node.minimum(self) -> Extent {
 
 // How many times a pane is a tab in a node.
 pub spec fn appearances(node: Node, pane: PaneId) -> Int {
+  claim result >= 0
+
   match node {
     :leaf(leaf) => leaf.tabs.count_of(pane)
     :branch(branch) => appearances(branch.first, pane) + appearances(branch.second, pane)
@@ -156,9 +160,10 @@ pub fn open_part(tree: Tree, panes: Panes, thickness: Pixels) -> Node? {
   }
 
   claim if result is some(node) { has_thickness(node, thickness) }
+  claim if result is some(node) { follows_tree(node, tree) }
 
   match tree {
-    :group(tabs) => leaf_of(tabs.filter(tab => find(panes, tab).status is :open), panes)
+    :group(tabs) => leaf_of(open_tabs(tabs, panes), panes)
     :split(split) => {
       first = open_part(split.first, panes, thickness)
         else return open_part(split.second, panes, thickness)
@@ -174,6 +179,20 @@ pub fn open_part(tree: Tree, panes: Panes, thickness: Pixels) -> Node? {
       })
     }
   }
+}
+
+fn open_tabs(tabs: [PaneId], panes: Panes) -> List<PaneId> {
+  claim every id: PaneId {
+    result.count_of(id) == if is_open(panes, id) { tabs.count_of(id) } else { 0 }
+  }
+
+  claim every one: PaneId, other: PaneId {
+    if is_open(panes, one) and is_open(panes, other) {
+      order_of(result, one, other) == order_of(tabs, one, other)
+    }
+  }
+
+  tabs.filter(tab => find(panes, tab).status is :open)
 }
 
 // Returns the same node, with new ratios for the branches that `ratios` names.
@@ -213,6 +232,7 @@ pub fn leaf_of(take tabs: List<PaneId>, panes: Panes) -> Node? {
   }
 
   claim result is not some(:branch(_))
+  claim if result is some(:leaf(leaf)) { leaf.tabs == old tabs } else { (old tabs).is_empty() }
 
   if tabs.is_empty() { return none }
 
