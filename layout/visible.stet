@@ -261,3 +261,19 @@ pub fn Branch.cut_by(self, ratio: Ratio, rect: Rect) -> Parts {
     second: rect.band(@axis, shares.first + shares.divider, shares.second),
   }
 }
+
+// If a branch has room for its minimums, its divider is within a pixel of where its ratio puts it.
+// A side only gets more than that when it's at its minimum.
+pub proof fn cut_keeps_proportions(branch: Branch, rect: Rect) {
+  spec parts = branch.cut(rect)
+  spec first = parts.first.length(branch.axis)
+  spec second = parts.second.length(branch.axis)
+  spec first_needs = branch.first.minimum().along(branch.axis)
+  spec second_needs = branch.second.minimum().along(branch.axis)
+
+  claim if rect.length(branch.axis) >= first_needs + branch.thickness + second_needs {
+    (first == first_needs or first * branch.ratio.second <= second * branch.ratio.first)
+      and (second == second_needs
+        or (first + 1) * branch.ratio.second > (second - 1) * branch.ratio.first)
+  }
+}
