@@ -74,6 +74,13 @@ pub type Layout {
     every id: PaneId { @pane_minimum(id) == (old self).pane_minimum(id) }
   }
 
+  // A divider's id is never used again, so one that the host kept can't move some other divider.
+  claim every method {
+    @next_divider >= old @next_divider and every id: DividerId {
+      id >= old @next_divider or splits(@tree, id) <= splits(old @tree, id)
+    }
+  }
+
   // No other request makes a pane come or go.
   claim every method except [remove, dock, close, reopen, open_at] {
     every id: PaneId { @is_open(id) == (old self).is_open(id) }
