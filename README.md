@@ -78,7 +78,8 @@ Each of these follows `dock_Layout_`. The generated header, dist/c/dock.h, docum
 - A group's rectangle includes its tab strip, so count the strip in each pane's minimum.
 - Sizes go from 0 to 2^31 - 1. A bad size or id is refused with a `dock_Problem`.
 - The process aborts if a `dock_Drop` has an invalid `kind` or side, or if memory or stack runs out.
-  Splits nested 2,500 deep fit in a stack of 1 MiB, and 20,000 in 8 MiB.
+  Splits nested 50 deep fit in a stack of 128 KiB, 2,500 in 1 MiB, and 20,000 in 8 MiB. With 96 KiB or
+  less, even two panes can be too many. A drop isn't refused for making the layout too deep.
 - A request takes time in proportion to the number of panes, and well under a millisecond for 1,000.
 - Don't use a layout on one thread while another changes it.
 
@@ -140,7 +141,7 @@ and the fixed tests cover:
 - That a divider's id is never used again.
 - Which `dock_Problem` a refusal gives.
 
-test/hosts.sh tests the calls from C.
+test/hosts.sh tests the calls from C, and the depths that fit in 128 KiB and 1 MiB of stack.
 
 ## Where things are
 | File | What it has |

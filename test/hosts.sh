@@ -10,7 +10,9 @@ compile() {
 }
 
 compile tests
-dist/test/tests 2000
+# These are depths that README.md says will fit.
+dist/test/tests 51 128
+dist/test/tests 2501 1024
 
 compile demo
 dist/test/demo > dist/test/demo.txt

@@ -1,4 +1,5 @@
 // Tests the built library through its C header.
+#include <pthread.h>
 #include <stdio.h>
 #include <stdlib.h>
 #include "dock.h"
@@ -146,12 +147,27 @@ static void test_many_panes_each_first_open_at_the_right_edge(int count) {
   dock_drop_Layout(&layout);
 }
 
-// The argument is how many panes the last two tests have.
+static void *test_deep_layouts(void *count) {
+  test_a_row_of_many_panes_in_the_largest_window(*(int *)count);
+  test_many_panes_each_first_open_at_the_right_edge(*(int *)count);
+  return NULL;
+}
+
+static void test_deep_layouts_fit_in_a_stack(int count, size_t stack_bytes) {
+  pthread_attr_t attributes;
+  pthread_t thread;
+  EXPECT(pthread_attr_init(&attributes) == 0);
+  EXPECT(pthread_attr_setstacksize(&attributes, stack_bytes) == 0);
+  EXPECT(pthread_create(&thread, &attributes, test_deep_layouts, &count) == 0);
+  EXPECT(pthread_join(thread, NULL) == 0);
+  pthread_attr_destroy(&attributes);
+}
+
+// The arguments are how many panes the deep layouts have, and their stack's size in KiB.
 int main(int argc, char **argv) {
-  EXPECT(argc == 2 && atoi(argv[1]) >= 3);
+  EXPECT(argc == 3 && atoi(argv[1]) >= 3 && atoi(argv[2]) > 0);
   test_a_frame_has_groups_and_dividers();
   test_a_bad_request_is_refused_and_does_not_abort();
   test_a_drag_is_undone_by_neither_closing_nor_maximizing();
-  test_a_row_of_many_panes_in_the_largest_window(atoi(argv[1]));
-  test_many_panes_each_first_open_at_the_right_edge(atoi(argv[1]));
+  test_deep_layouts_fit_in_a_stack(atoi(argv[1]), (size_t)atoi(argv[2]) * 1024);
 }
