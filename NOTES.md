@@ -1,7 +1,17 @@
 # Notes
 
 ## Open questions about the spec
-None.
+1. **Should a window that's too small shorten equal panes equally?** Today each split shares the
+   shortage by what its two sides need, but dividers keep their thickness while they can, so the most
+   deeply nested panes pay for them. Eight panes in a row that need 100 each, with dividers of 4, get
+   from 45 to 50 in half the width that they need. Ten that need 10 each get from 0 to 5, so two
+   vanish. The alternative is to set the dividers aside first, which would give those ten 3 or 4 each.
+2. **Should a drop that changes nothing on screen leave closed tabs alone?** Today, if a group's only
+   open tab is dropped beside itself, it leaves the group. The preview shows no change, but the closed
+   tabs later reopen beside it and not as its tabs. The alternative is for that drop to move nothing.
+3. **Should a bad `dock_Drop`, or a layout that's too deep for the stack, be refused?** Today either
+   aborts the host, unless it makes the call in `dock_TRY`. Refusing the first would take plain
+   integers in place of `dock_Drop`, and the second a limit on nesting, which the spec doesn't give.
 
 ## Rules that must always hold
 1. **No gaps and no overlaps.** While a pane is open, each pixel of the window belongs to exactly one
@@ -28,8 +38,9 @@ The owner has decided the first three.
   its own background.
 - Resizing the window keeps each split's proportions, as far as the minimums allow. Shrinking it and
   growing it again changes nothing.
-- In a window that's too small, panes fall short in proportion to their minimums, and dividers may
-  get thinner. A drag never takes pixels from a pane that's short of them.
+- In a window that's too small, a split's two sides fall short in proportion to what they need,
+  including the dividers inside them. A divider gets thinner only if its split has no room for it.
+  A drag never takes pixels from a pane that's short of them.
 - A group needs the largest minimum of its open tabs, so selecting a tab never moves a divider.
 - A pane that's dropped beside a group takes half of that group's space, and one that's dropped at the
   window's edge takes a quarter of the window, as far as the minimums allow.

@@ -36,7 +36,7 @@ pub type Problem =
 pub data Preview {
   // Where the dropped pane would be.
   rect: Rect,
-  // Whether every pane would have its minimum.
+  // Whether the window has room for every pane's minimum and for the dividers.
   fits: Bool,
   // The whole layout, since a drop may move the other panes too.
   frame: Frame,

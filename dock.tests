@@ -70,6 +70,18 @@ test "a window that's shrunk and grown again looks as it did" {
   expect layout.frame() == workbench().frame()
 }
 
+// NOTES.md asks the owner about this.
+test "a shortage is shared a split at a time, so the most deeply nested panes lose the most" {
+  var layout = Layout.new(68, 100, 4)
+  for pane in 1..=10 {
+    layout.add(pane, 10, 10)
+    layout.reopen(pane)
+  }
+
+  expect layout.frame().minimum.width == 136
+  expect widths(layout) == [0, 0, 2, 3, 4, 4, 5, 5, 5, 5]
+}
+
 test "a size out of range is refused" {
   var layout = workbench()
   size = each(-1, max_pixels + 1)
@@ -127,6 +139,18 @@ test "a closed pane keeps its place when its neighbors leave" {
   expect sketch(layout) == "2: 0,0 404x204"
   layout.reopen(4)
   expect sketch(layout) == "2: 0,0 200x204; 4: 204,0 200x204"
+}
+
+// NOTES.md asks the owner about this.
+test "a group's only open tab leaves its closed ones if it's dropped beside itself" {
+  var layout = workbench()
+  layout.close(2)
+  before = layout.frame()
+  layout.dock(3, beside(3, :right))
+  expect layout.frame() == before
+
+  layout.reopen(2)
+  expect sketch(layout) == "1: 0,0 200x204; 2: 204,0 98x100; 3: 306,0 98x100; 4: 204,104 200x100"
 }
 
 test "a closed pane that's docked gives up its old place" {
@@ -290,6 +314,13 @@ test "a preview says when the window would be too small" {
   expect not layout.preview(5, :edge(:left)).fits
   layout.set_minimum(5, 0, 205)
   expect not layout.preview(5, :edge(:left)).fits
+}
+
+test "a preview doesn't fit if a divider would be too thin, even with each pane at its minimum" {
+  var layout = Layout.new(3, 100, 4)
+  for pane in 1..=2 { layout.add(pane, 0, 0) }
+  layout.reopen(1)
+  expect not layout.preview(2, :edge(:right)).fits
 }
 
 expect workbench().preview(1, :before(9)) fails :unknown_pane

@@ -17,7 +17,7 @@ pub data Divider { id: DividerId, axis: Axis, rect: Rect }
 pub data Frame {
   groups: List<Group>,
   dividers: List<Divider>,
-  // The smallest window in which all of these groups' panes have their minimums.
+  // The smallest window that has room for these groups' minimums and for the dividers.
   minimum: Extent,
 }
 
