@@ -80,7 +80,7 @@ Each of these follows `dock_Layout_`. The generated header, dist/c/dock.h, docum
 - The process aborts if a `dock_Drop` has an invalid `kind` or side, or if memory or stack runs out.
   Splits nested 50 deep fit in a stack of 128 KiB, 2,500 in 1 MiB, and 20,000 in 8 MiB. With 96 KiB or
   less, even two panes can be too many. A drop isn't refused for making the layout too deep.
-- A request takes time in proportion to the number of panes, and well under a millisecond for 1,000.
+- A request takes time in proportion to the number of panes, and about a millisecond at most for 1,000.
 - Don't use a layout on one thread while another changes it.
 
 ## What's proved
@@ -91,7 +91,12 @@ For every layout, and every window size:
   the window is at least `frame.minimum`. That includes background tabs, and holds for widths and
   heights separately. No smaller window has room for those minimums and the dividers.
 - Each open pane is a tab of exactly one group, unless another pane is maximized, and no closed pane
-  is shown. There's one divider fewer than there are groups, and no two have the same id.
+  is shown. There's one divider fewer than there are groups. No two have the same id, and an id is
+  never used again.
+- Any two panes on screen are drawn in their places: as tabs of one group in their order, or each on
+  its own side of the divider between them.
+- In a window that's at least `frame.minimum`, dividers are as thick as you asked. A split that has
+  room for its minimums is within a pixel of its proportions, unless a side is held at its minimum.
 - Each group shows the open tab that was selected or docked most recently.
 - A drag takes its divider as near to the mouse as any moves of the dividers could, and moves each
   other divider no more than it has to for that. It takes no pane below its minimum, or further below
@@ -122,9 +127,8 @@ prove each one for every method that it covers, and fail if a method breaks it.
 `stet prove dock.stet --list-claims -v` shows the verdict for each method.
 
 ### Where the proofs stop
-- The claims about a drop and about keeping a place are about the tree of splits that a layout stores.
-  That the frame draws each pane on its side of a split, with the tabs in that order and in those
-  proportions, is only tested. The claims about where a drag leaves the dividers do reach the frame.
+- Proportions are proved of one split at a time, in the rectangle that it's given. No claim gives a
+  pane's size in pixels after a drop, or says how a shortage is shared out.
 - The claims are about calls that return. Three assumptions are checked at run time, and abort the
   process if they fail: every pane in the tree has been added, a pane is on screen once it's docked,
   and the minimums add up to less than 2^63. Running out of stack or memory isn't ruled out.
@@ -135,10 +139,9 @@ Random sessions compare the whole frame, after each request, with a model of the
 drags a pixel at a time. Some have windows that are too small, minimums of 0 or the largest sizes. They
 and the fixed tests cover:
 - The rectangles that a drop gives, and those of a pane that reopens after other changes.
-- How spare pixels, or a shortage, are shared out, and how thick dividers are.
+- Which side gets an odd pixel, and how a window that's too small is shared out.
 - That a drag keeps a split's proportions if they still put its divider in the right place.
 - That selecting a pane moves no rectangle.
-- That a divider's id is never used again.
 - Which `dock_Problem` a refusal gives.
 
 test/hosts.sh tests the calls from C, and the depths that fit in 128 KiB and 1 MiB of stack.
@@ -151,7 +154,8 @@ test/hosts.sh tests the calls from C, and the depths that fit in 128 KiB and 1 M
 | layout/visible.stet | The open part of that tree, with its minimums |
 | layout/share.stet, layout/frame.stet | Sharing out pixels, and the rectangles that result |
 | layout/drag.stet | Dragging and pushing dividers |
-| layout/place.stet, layout/moves.stet | What the claims mean by keeping a place, and by the best drag |
+| layout/place.stet, layout/sides.stet | What the claims mean by keeping a place, and by being drawn in it |
+| layout/moves.stet | What they mean by the best drag |
 | layout/proofs/ | The proof that a drag is the best one |
 | proved.stet | The rules that span several calls |
 | tests/, hosts/c/ | Random sessions and their models, and the demo and tests in C |
