@@ -1,17 +1,7 @@
 # Notes
 
 ## Open questions about the spec
-1. **Should a window that's too small shorten equal panes equally?** Today each split shares the
-   shortage by what its two sides need, but dividers keep their thickness while they can, so the most
-   deeply nested panes pay for them. Eight panes in a row that need 100 each, with dividers of 4, get
-   from 45 to 50 in half the width that they need. Ten that need 10 each get from 0 to 5, so two
-   vanish. The alternative is to set the dividers aside first, which would give those ten 3 or 4 each.
-2. **Should a drop that changes nothing on screen leave closed tabs alone?** Today, if a group's only
-   open tab is dropped beside itself, it leaves the group. The preview shows no change, but the closed
-   tabs later reopen beside it and not as its tabs. The alternative is for that drop to move nothing.
-3. **Should a bad `dock_Drop`, or a layout that's too deep for the stack, be refused?** Today either
-   aborts the host, unless it makes the call in `dock_TRY`. Refusing the first would take plain
-   integers in place of `dock_Drop`, and the second a limit on nesting, which the spec doesn't give.
+None.
 
 ## Rules that must always hold
 1. **No gaps and no overlaps.** While a pane is open, each pixel of the window belongs to exactly one
@@ -27,23 +17,31 @@
 7. **A refused request changes nothing.**
 8. **A pane that I open for the first time** appears just where a drop at the right edge would put
    it, whatever I did before.
+9. **A lone tab stays in its group.** If I drop a group's only open tab beside itself, every closed
+   pane still reopens just where it would have without that drop.
 
 ## Other rules that a user would notice
-The owner has decided the first three.
+The owner has decided the first six.
 - "Large enough" means large enough for the panes as they are arranged, dividers included. The library
   never rearranges panes to make them fit, and it allows a drop that needs a larger window. It reports
   the size that's needed.
 - A tab strip is part of its pane's rectangle. The host draws it, and counts it in the pane's minimum.
 - Nothing covers a window that has no open pane. The last pane may be closed, and the host then draws
   its own background.
-- Resizing the window keeps each split's proportions, as far as the minimums allow. Shrinking it and
-  growing it again changes nothing.
 - In a window that's too small, a split's two sides fall short in proportion to what they need,
   including the dividers inside them. A divider gets thinner only if its split has no room for it.
-  A drag never takes pixels from a pane that's short of them.
+  So equal panes needn't be shortened equally, and the most deeply nested ones lose the most.
+- A group's only open tab that's dropped beside itself, on any side, moves no pane and no divider.
+  It's still a drop, so it succeeds, selects the pane and ends any maximize. A tab that's hidden
+  behind a maximized pane counts as open.
+- An invalid `dock_Drop` isn't refused, and there's no limit on nesting. Such a drop, or a layout
+  that's too deep for the stack, aborts the host unless it makes the call in `dock_TRY`.
+- Resizing the window keeps each split's proportions, as far as the minimums allow. Shrinking it and
+  growing it again changes nothing.
+- A drag never takes pixels from a pane that's short of them.
 - A group needs the largest minimum of its open tabs, so selecting a tab never moves a divider.
-- A pane that's dropped beside a group takes half of that group's space, and one that's dropped at the
-  window's edge takes a quarter of the window, as far as the minimums allow.
+- Apart from that lone tab, a pane that's dropped beside a group takes half of that group's space, and
+  one that's dropped at the window's edge takes a quarter of the window, as far as the minimums allow.
 - When a group's last pane closes or leaves, its space goes to the other side of its split.
 - A closed pane keeps its place however many panes are closed, and even if its neighbors move away.
 - A pane has no place until it's first docked or reopened, so when it was added makes no difference,

@@ -70,7 +70,7 @@ test "a window that's shrunk and grown again looks as it did" {
   expect layout.frame() == workbench().frame()
 }
 
-// NOTES.md asks the owner about this.
+// The owner has chosen to keep this.
 test "a shortage is shared a split at a time, so the most deeply nested panes lose the most" {
   var layout = Layout.new(68, 100, 4)
   for pane in 1..=10 {
