@@ -11,9 +11,11 @@ import ./layout/frame {
 import ./layout/geometry { Axis, Extent, Length, Pixels, Rect, max_pixels }
 import ./layout/moves { Drag }
 import ./layout/pane { Pane, PaneId, Panes, find, selected_at }
-import ./layout/place { has_landed, keeps_places }
+import ./layout/place { has_landed, is_lone_tab, keeps_places }
 import ./layout/sides { draws_places, places_are_drawn }
-import ./layout/tree { DividerId, Drop, Ratios, Tree, docked, places, splits, with_ratios, without }
+import ./layout/tree {
+  DividerId, Drop, Ratios, Tree, docked, places, splits, stays_in_group, with_ratios, without,
+}
 import ./layout/visible {
   Node, axis_of, could_fit, leaf_of, minimum_is_needed, open_part, position_of,
   ratios_reach_the_screen,
@@ -182,7 +184,8 @@ export fn Layout.set_minimum(edit self, pane: PaneId, width: Int, height: Int) f
 }
 
 // Moves a pane to `drop`, opens it and selects it, and restores a pane that's maximized. The pane
-// that `drop` names has to be open.
+// that `drop` names has to be open. A group's only open tab stays where it is if it's dropped
+// beside itself.
 export fn Layout.dock(edit self, pane: PaneId, drop: Drop) fails Problem {
   claim if fails { identical(self, old self) }
   claim fails
@@ -192,8 +195,13 @@ export fn Layout.dock(edit self, pane: PaneId, drop: Drop) fails Problem {
   }
 
   claim if succeeds { @maximized is none and @has_selected(old self, pane) }
-  claim if succeeds { has_landed(@tree, old @tree, pane, drop) }
   claim keeps_places(@tree, old @tree, pane)
+
+  // **A lone tab stays in its group,** and any other drop goes where it was asked to.
+  spec stays =
+    drop is :beside(_) and drop.target() == pane and is_lone_tab(old @tree, pane, old @panes)
+  claim if stays { identical(@tree, old @tree) }
+  claim if succeeds and not stays { has_landed(@tree, old @tree, pane, drop) }
 
   @open_at(pane, drop)
   @restore()
@@ -466,12 +474,15 @@ fn Layout.on_screen(self) -> Node? {
   open_part(@tree, @panes, @divider_thickness)
 }
 
-// Opens a pane at `drop`, which becomes its place.
+// Opens a pane at `drop`, which becomes its place unless it stays in its group.
 fn Layout.open_at(edit self, pane: PaneId, drop: Drop) fails Problem {
   if drop.target() is some(target) { @check_open(target) }
   edit state = @panes.get(pane) else fail :unknown_pane
   state.status = :open
-  @tree = docked(@tree, pane, drop, @next_divider)
+  if not stays_in_group(@tree, pane, drop, @panes) {
+    @tree = docked(@tree, pane, drop, @next_divider)
+  }
+
   @next_divider += 1
 }
 

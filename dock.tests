@@ -141,8 +141,7 @@ test "a closed pane keeps its place when its neighbors leave" {
   expect sketch(layout) == "2: 0,0 200x204; 4: 204,0 200x204"
 }
 
-// NOTES.md asks the owner about this.
-test "a group's only open tab leaves its closed ones if it's dropped beside itself" {
+test "a group's only open tab stays with its closed ones if it's dropped beside itself" {
   var layout = workbench()
   layout.close(2)
   before = layout.frame()
@@ -150,7 +149,96 @@ test "a group's only open tab leaves its closed ones if it's dropped beside itse
   expect layout.frame() == before
 
   layout.reopen(2)
-  expect sketch(layout) == "1: 0,0 200x204; 2: 204,0 98x100; 3: 306,0 98x100; 4: 204,104 200x100"
+  expect layout.frame() == workbench().frame()
+}
+
+// Pane 4 is on the left, and tabs 1, 2 and 3 are on the right. The given panes are then closed.
+fn three_tabs(closed: [PaneId]) -> Layout {
+  var layout = Layout.new(804, 604, 4)
+  for pane in 1..=4 { layout.add(pane, 100, 100) }
+  layout.dock(1, :edge(:left))
+  layout.dock(2, :into(1))
+  layout.dock(3, :into(1))
+  layout.dock(4, :edge(:left))
+  for pane in closed { layout.close(pane) }
+  layout
+}
+
+fn tabs(layout: Layout) -> List<List<PaneId>> { layout.frame().groups.map(group => group.tabs) }
+
+test "a lone tab that's dropped on any side of itself keeps its position among the closed tabs" {
+  var layout = three_tabs(closed: [1, 3])
+  layout.dock(2, beside(2, each(Side.all)))
+  layout.reopen(1)
+  layout.reopen(3)
+  expect sketch(layout) == "4: 0,0 200x604; 2: 204,0 600x604" and tabs(layout) == [[4], [1, 2, 3]]
+  expect layout.frame().dividers == three_tabs(closed: []).frame().dividers
+}
+
+test "the preview of a lone tab beside itself is the frame that's on screen" {
+  layout = three_tabs(closed: [1, 3])
+  preview = layout.preview(2, beside(2, :top))
+  expect preview.rect == Rect { x: 204, y: 0, width: 600, height: 604 } and preview.fits
+  expect preview.frame == layout.frame()
+}
+
+test "dropping a lone tab beside itself ends any maximize" {
+  var layout = three_tabs(closed: [1, 3])
+  layout.maximize(each(2, 4))
+  layout.dock(2, beside(2, :left))
+  layout.reopen(1)
+  expect layout.maximized_pane() is none
+  expect sketch(layout) == "4: 0,0 200x604; 2: 204,0 600x604" and tabs(layout) == [[4], [1, 2]]
+}
+
+test "a tab that was closed while maximized reopens in its group after a lone tab's drop" {
+  var layout = three_tabs(closed: [3])
+  layout.maximize(1)
+  layout.close(1)
+  layout.dock(2, beside(2, :left))
+  layout.reopen(1)
+  expect sketch(layout) == "4: 0,0 200x604; 2: 204,0 600x604" and tabs(layout) == [[4], [1, 2]]
+}
+
+test "a tab that's dropped beside itself leaves another open tab, even one behind a maximize" {
+  var layout = three_tabs(closed: [3])
+  if each(true, false) { layout.maximize(2) }
+  layout.dock(2, beside(2, :right))
+  layout.reopen(3)
+  expect sketch(layout) == "4: 0,0 200x604; 3: 204,0 298x604; 2: 506,0 298x604"
+  expect tabs(layout) == [[4], [1, 3], [2]]
+}
+
+test "a closed tab that's dropped beside its group's only open one leaves the group" {
+  var layout = three_tabs(closed: [1, 3])
+  layout.dock(1, beside(2, :right))
+  layout.reopen(3)
+  expect sketch(layout) == "4: 0,0 200x604; 3: 204,0 298x604; 1: 506,0 298x604"
+  expect tabs(layout) == [[4], [2, 3], [1]]
+}
+
+test "a lone tab that's dropped beside another group leaves its closed tabs" {
+  var layout = three_tabs(closed: [1, 3])
+  layout.dock(2, beside(4, :bottom))
+  layout.reopen(1)
+  layout.reopen(3)
+  expect sketch(layout) == "4: 0,0 200x300; 2: 0,304 200x300; 3: 204,0 600x604"
+  expect tabs(layout) == [[4], [2], [1, 3]]
+}
+
+test "a lone tab that's dropped at the window's edge leaves its closed tabs" {
+  var layout = three_tabs(closed: [1, 3])
+  layout.dock(2, :edge(:right))
+  layout.reopen(1)
+  layout.reopen(3)
+  expect sketch(layout) == "4: 0,0 149x604; 3: 153,0 447x604; 2: 604,0 200x604"
+  expect tabs(layout) == [[4], [1, 3], [2]]
+}
+
+test "a closed tab can't be dropped beside itself" {
+  var layout = three_tabs(closed: [1, 2, 3])
+  expect layout.dock(2, beside(2, :right)) fails :closed_pane
+  expect layout == three_tabs(closed: [1, 2, 3])
 }
 
 test "a closed pane that's docked gives up its old place" {

@@ -2,7 +2,7 @@
 // claims.
 
 import ./geometry { Axis }
-import ./pane { PaneId }
+import ./pane { PaneId, Panes, is_open }
 import ./share { Ratio }
 import ./tree { DividerId, Drop, Side, Tree, places }
 
@@ -80,6 +80,13 @@ spec fn shares_group(tree: Tree, one: PaneId, other: PaneId) -> Bool {
   one == other
     or boundary(tree, one, other) == :tab_order
     or boundary(tree, other, one) == :tab_order
+}
+
+// Whether no other tab of this pane's group is open.
+pub spec fn is_lone_tab(tree: Tree, pane: PaneId, panes: Panes) -> Bool {
+  every other: PaneId {
+    if is_open(panes, other) and shares_group(tree, pane, other) { other == pane }
+  }
 }
 
 // Whether a split has `pane` on this side of `other`, and gives it one of `parts` equal parts.

@@ -2,8 +2,10 @@
 // remembered. One that has never been open isn't in it.
 
 import ./geometry { Axis }
-import ./pane { PaneId }
-import ./place { can_take, has_landed, is_beside, keeps_places, order_is_symmetric, order_of }
+import ./pane { PaneId, Panes, find }
+import ./place {
+  can_take, has_landed, is_beside, is_lone_tab, keeps_places, order_is_symmetric, order_of,
+}
 import ./share { Ratio }
 
 // A layout never gives the same id to two dividers.
@@ -96,6 +98,26 @@ pub fn without(tree: Tree, pane: PaneId) -> Tree {
       first: without(split.first, pane),
       second: without(split.second, pane),
     })
+  }
+}
+
+// A group's only open tab stays where it is if it's dropped beside itself. Moving it would split it
+// from the closed tabs, and the user wouldn't see that until one of those reopened.
+pub fn stays_in_group(tree: Tree, pane: PaneId, drop: Drop, panes: Panes) -> Bool {
+  drop is :beside(beside) and beside.pane == pane and not has_other_open_tab(tree, pane, panes)
+}
+
+// Whether another tab of this pane's group is open.
+fn has_other_open_tab(tree: Tree, pane: PaneId, panes: Panes) -> Bool {
+  claim if every id: PaneId { places(tree, id) <= 1 } {
+    result == not is_lone_tab(tree, pane, panes)
+  }
+
+  match tree {
+    :group(tabs) =>
+      tabs.has(pane) and tabs.any(tab => tab != pane and find(panes, tab).status is :open)
+    :split(split) =>
+      has_other_open_tab(split.first, pane, panes) or has_other_open_tab(split.second, pane, panes)
   }
 }
 

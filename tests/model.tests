@@ -59,10 +59,16 @@ pub fn Model.remove(edit self, pane: Int) {
 }
 
 pub fn Model.dock(edit self, pane: Int, drop: Drop) {
-  @put(pane, drop)
+  stays = drop is :beside(beside) and beside.pane == pane and @open_tabs_with(pane) == [pane]
+  if not stays { @put(pane, drop) }
   @open.add(pane)
   @selections.push(pane)
   @maximized = none
+}
+
+// Returns the open tabs of a pane's group, even those that are behind a maximized pane.
+fn Model.open_tabs_with(self, pane: Int) -> List<Int> {
+  @open.keys().filter(it => @path_of(it) == @path_of(pane))
 }
 
 fn Model.put(edit self, pane: Int, drop: Drop) {

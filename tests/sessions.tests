@@ -202,6 +202,42 @@ test "the models also agree when panes may shrink to nothing" (seed: u64) {
 
 test "the models also agree in a window that's too small" (seed: u64) { run_session(seed, 12, 4) }
 
+// The sessions above seldom make this drop from a group that has closed tabs.
+test "the model agrees on where panes reopen after a tab is dropped beside itself" (seed: u64) {
+  var rng = random.new(seed)
+  var session = Session(random.new(seed), 60, 3, 1)
+  for pane in 0..pane_count {
+    drop: Drop = if pane == 0 or rng.below(3) == 0 {
+      :edge(Side.all[rng.below(4)])
+    } else {
+      :into(rng.below(pane))
+    }
+
+    session.layout.dock(pane, drop)
+    session.model.dock(pane, drop)
+  }
+
+  session.drag()
+  dropped = rng.below(pane_count)
+  for pane in 0..pane_count {
+    if pane != dropped and rng.below(3) > 0 {
+      session.layout.close(pane)
+      session.model.close(pane)
+    }
+  }
+
+  drop: Drop = :beside(Beside { pane: dropped, side: Side.all[rng.below(4)] })
+  preview = session.layout.preview(dropped, drop)
+  session.layout.dock(dropped, drop)
+  session.model.dock(dropped, drop)
+  expect preview.frame == session.layout.frame()
+
+  for pane in 0..pane_count {
+    session.reopen(pane)
+    session.check_frame()
+  }
+}
+
 const extreme_sizes = [0, 1, max_pixels / 8, max_pixels / 2, max_pixels - 1, max_pixels]
 
 fn extreme_size(edit rng: random.Rng) -> Int { extreme_sizes[rng.below(extreme_sizes.size)] }
