@@ -67,7 +67,7 @@ Each of these follows `dock_Layout_`. The generated header, dist/c/dock.h, docum
 |-|-|
 | `new`, `resize` | Sets the window's size. Make a layout for each window. |
 | `add`, `set_minimum`, `remove` | Adds a closed pane, changes its minimum size, or forgets it. |
-| `dock` | Moves a pane to a window's edge, beside a group, or among a group's tabs. |
+| `dock` | Moves a pane to a window's edge, beside a group, or among a group's tabs. A group's only open tab stays where it is if it's dropped beside itself. |
 | `preview` | Returns the pane's rectangle and the whole frame after such a drop, and whether all would fit. |
 | `close`, `reopen`, `is_open` | Hides a pane, or puts it back where it belongs. One that has never been open goes along the right edge, as if it were dropped there. |
 | `select` | Brings a tab to the front. Call it after `reopen` if the user has to see the pane. |
@@ -103,8 +103,11 @@ For every layout, and every window size:
   it. That holds in a window that's too small, and with minimums of 0.
 - A drag leaves the panes, tabs and groups as they were, and the proportions of any split that's off
   screen.
-- A drop puts its pane on the side or at the tab that was asked for. A new split gives it a half
-  beside a group, or a quarter at the window's edge.
+- Dropping a group's only open tab beside itself succeeds, and gives the same layout as restoring and
+  then selecting it. So no pane or divider moves, and closed panes reopen where they would have. A tab
+  that's hidden behind a maximized pane counts as open.
+- Any other drop puts its pane on the side or at the tab that was asked for. A new split gives it a
+  half beside a group, or a quarter at the window's edge.
 - A pane keeps its place, open or closed, until it's docked again or removed. Any two such panes stay
   in the same order as tabs, or on the same sides of the same split. Only a drag changes that split's
   proportions, so shrinking the window and growing it again changes nothing.

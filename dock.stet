@@ -198,8 +198,7 @@ export fn Layout.dock(edit self, pane: PaneId, drop: Drop) fails Problem {
   claim keeps_places(@tree, old @tree, pane)
 
   // **A lone tab stays in its group,** and any other drop goes where it was asked to.
-  spec stays =
-    drop is :beside(_) and drop.target() == pane and is_lone_tab(old @tree, pane, old @panes)
+  spec stays = drop is :beside(_) and drop.target() == pane and (old self).is_only_open_tab(pane)
   claim if stays { identical(@tree, old @tree) }
   claim if succeeds and not stays { has_landed(@tree, old @tree, pane, drop) }
 
@@ -426,6 +425,11 @@ pub spec fn Layout.was_never_opened(self, pane: PaneId) -> Bool {
   @panes.get(pane)?.status == :never_opened
 }
 
+// A tab that's hidden behind a maximized pane counts as open.
+pub spec fn Layout.is_only_open_tab(self, pane: PaneId) -> Bool {
+  @is_open(pane) and is_lone_tab(@tree, pane, @panes)
+}
+
 spec fn is_size(size: Int) -> Bool { 0 <= size <= max_pixels }
 
 spec fn Layout.has_window(self, width: Int, height: Int) -> Bool {
@@ -479,10 +483,9 @@ fn Layout.open_at(edit self, pane: PaneId, drop: Drop) fails Problem {
   if drop.target() is some(target) { @check_open(target) }
   edit state = @panes.get(pane) else fail :unknown_pane
   state.status = :open
-  if not stays_in_group(@tree, pane, drop, @panes) {
-    @tree = docked(@tree, pane, drop, @next_divider)
-  }
+  if stays_in_group(@tree, pane, drop, @panes) { return }
 
+  @tree = docked(@tree, pane, drop, @next_divider)
   @next_divider += 1
 }
 

@@ -3,7 +3,7 @@
 
 import ./dock { Layout, Problem }
 import ./layout/pane { PaneId }
-import ./layout/tree { Drop }
+import ./layout/tree { Beside, Drop, Side }
 
 // **Closing is safe.** All of the layout is as it was, and not just what's on screen.
 pub fn reopening_undoes_closing(before: Layout, pane: PaneId) -> ProofOnly<Bool> fails Problem {
@@ -23,6 +23,19 @@ pub fn first_opening_matches_drop(before: Layout, pane: PaneId) -> ProofOnly<Boo
   var dropped = copy before, layout = copy before
   dropped.dock(pane, :edge(:right))
   layout.reopen(pane)
+  layout.restore()
+  layout.select(pane)
+  proof_only(identical(layout, dropped))
+}
+
+// **A lone tab stays in its group.** Dropping it beside itself only ends any maximize and selects
+// it, so every closed pane reopens where it would have, whatever the user does in between.
+pub fn lone_drop_only_selects(before: Layout, pane: PaneId, side: Side) -> ProofOnly<Bool>
+    fails Problem {
+  claim if before.is_only_open_tab(pane) { succeeds and result }
+
+  var dropped = copy before, layout = copy before
+  dropped.dock(pane, :beside(Beside { pane, side }))
   layout.restore()
   layout.select(pane)
   proof_only(identical(layout, dropped))
