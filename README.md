@@ -80,8 +80,28 @@ Each of these follows `dock_Layout_`. The generated header, dist/c/dock.h, docum
 - The process aborts if a `dock_Drop` has an invalid `kind` or side, or if memory or stack runs out.
   Splits nested 50 deep fit in a stack of 128 KiB, 2,500 in 1 MiB, and 20,000 in 8 MiB. With 96 KiB or
   less, even two panes can be too many. A drop isn't refused for making the layout too deep.
+  To carry on instead, see `dock_TRY` below.
 - A request takes time in proportion to the number of panes, and about a millisecond at most for 1,000.
 - Don't use a layout on one thread while another changes it.
+
+### Carrying on with `dock_TRY`
+Inside `dock_TRY(heap, call)`, a call that would abort stops, and your program goes on. It gives
+`dock_PANICKED` for an invalid `dock_Drop`, `dock_OUT_OF_STACK` for a layout that's too deep, and
+`dock_RETURNED` if the call returned, which is the only time that there's a result.
+
+**A stop isn't a refusal. After a `dock` that stops, the layout can't be used.** In both cases, what
+you have left depends on the call, and on `heap`, which is NULL or points to a `dock_Heap`:
+
+| The call that stopped | Its heap | The layout afterward |
+|-|-|-|
+| `dock` or `preview` | The one that the layout was made with | It's lost. All of the heap's memory is freed, including any frames and previews in it, so don't use or free them. Later calls with that heap give `dock_HEAP_LOST`. Build a new layout with a new heap. |
+| `dock` | NULL | It's lost, and its memory leaks. Don't use or free it, though nothing stops you. Other layouts still work. |
+| `preview` | Another one, or NULL | It's unchanged, and you can go on using it. With NULL, what the call had allocated leaks. |
+
+A `dock_Heap` starts zeroed. If you make a layout with one, every call that changes or frees that
+layout has to use the same one, and otherwise none of those calls may use a heap. So to try a drop
+without risking the layout, preview it with a heap of its own, and then call `dock_free_heap` on that.
+Other calls, such as `frame`, can run out of stack too, and need a `dock_TRY` of their own.
 
 ## What's proved
 For every layout, and every window size:
@@ -147,7 +167,10 @@ and the fixed tests cover:
 - That selecting a pane moves no rectangle.
 - Which `dock_Problem` a refusal gives.
 
-test/hosts.sh tests the calls from C, and the depths that fit in 128 KiB and 1 MiB of stack.
+test/hosts.sh tests the calls from C, and the depths that fit in 128 KiB and 1 MiB of stack. It runs
+hosts/c/stops.c, which shows the aborts, and each row of the table on `dock_TRY` for both invalid drops
+and deep layouts. That a `dock` with no heap loses its layout is the rule in dock_rt.h, which no test
+can show, since it would have to use that layout.
 
 ## Where things are
 | File | What it has |

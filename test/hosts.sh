@@ -14,6 +14,9 @@ compile tests
 dist/test/tests 51 128
 dist/test/tests 2501 1024
 
+compile stops
+dist/test/stops
+
 compile demo
 dist/test/demo > dist/test/demo.txt
 diff hosts/c/demo.txt dist/test/demo.txt

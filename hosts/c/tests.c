@@ -1,18 +1,5 @@
 // Tests the built library through its C header.
-#include <pthread.h>
-#include <stdio.h>
-#include <stdlib.h>
-#include "dock.h"
-
-#define EXPECT(condition)                                             \
-  do {                                                                \
-    if (!(condition)) {                                               \
-      fprintf(stderr, "%s:%d: %s\n", __FILE__, __LINE__, #condition); \
-      exit(1);                                                        \
-    }                                                                 \
-  } while (0)
-
-#define EXPECT_OK(call) EXPECT((call).kind == dock_NothingOrProblem_ok)
+#include "testing.h"
 
 static bool is_refused(dock_NothingOrProblem outcome, dock_Problem problem) {
   return outcome.kind == dock_NothingOrProblem_failed && outcome.failed == problem;
@@ -153,21 +140,12 @@ static void *test_deep_layouts(void *count) {
   return NULL;
 }
 
-static void test_deep_layouts_fit_in_a_stack(int count, size_t stack_bytes) {
-  pthread_attr_t attributes;
-  pthread_t thread;
-  EXPECT(pthread_attr_init(&attributes) == 0);
-  EXPECT(pthread_attr_setstacksize(&attributes, stack_bytes) == 0);
-  EXPECT(pthread_create(&thread, &attributes, test_deep_layouts, &count) == 0);
-  EXPECT(pthread_join(thread, NULL) == 0);
-  pthread_attr_destroy(&attributes);
-}
-
 // The arguments are how many panes the deep layouts have, and their stack's size in KiB.
 int main(int argc, char **argv) {
   EXPECT(argc == 3 && atoi(argv[1]) >= 3 && atoi(argv[2]) > 0);
   test_a_frame_has_groups_and_dividers();
   test_a_bad_request_is_refused_and_does_not_abort();
   test_a_drag_is_undone_by_neither_closing_nor_maximizing();
-  test_deep_layouts_fit_in_a_stack(atoi(argv[1]), (size_t)atoi(argv[2]) * 1024);
+  int count = atoi(argv[1]);
+  run_in_stack((size_t)atoi(argv[2]) * 1024, test_deep_layouts, &count);
 }
