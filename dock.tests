@@ -82,6 +82,24 @@ test "a shortage is shared a split at a time, so the most deeply nested panes lo
   expect widths(layout) == [0, 0, 2, 3, 4, 4, 5, 5, 5, 5]
 }
 
+test "three panes in a row stay within two pixels of a fair share of a window that's too small" {
+  needs = [150, 400, 200]
+  var layout = Layout.new(758, 100, 4)
+  side: Side = each(:left, :right)
+  for pane in 0..3 { layout.add(pane, needs[pane], 0) }
+  for at in 0..3 {
+    layout.dock(if side is :right { at } else { 2 - at }, :edge(side))
+  }
+
+  for width in 100..=758 {
+    layout.resize(width, 100)
+    for pane, given in widths(layout) {
+      fair = F64((width - 8) * needs[pane]) / F64(needs.sum())
+      expect (F64(given) - fair).abs() <= 2.0
+    }
+  }
+}
+
 test "a size out of range is refused" {
   var layout = workbench()
   size = each(-1, max_pixels + 1)
