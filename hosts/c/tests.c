@@ -134,9 +134,29 @@ static void test_many_panes_each_first_open_at_the_right_edge(int count) {
   dock_drop_Layout(&layout);
 }
 
+// Pane 0 is in the most deeply nested group, and pane `count` is a closed tab there.
+static void test_a_lone_tab_that_is_dropped_beside_itself_stays_in_its_group(int count) {
+  dock_Layout layout = new_layout(dock_max_pixels, 100);
+  for (int pane = 0; pane <= count; pane++) EXPECT_OK(dock_Layout_add(&layout, pane, 10, 10));
+  for (int pane = 0; pane < count; pane++) EXPECT_OK(dock_Layout_reopen(&layout, pane));
+  dock_Drop into = {.kind = dock_Drop_into, .into = 0}, itself = beside(0, dock_Side_right);
+  EXPECT_OK(dock_Layout_dock(&layout, count, &into));
+  EXPECT_OK(dock_Layout_close(&layout, count));
+
+  EXPECT_OK(dock_Layout_dock(&layout, 0, &itself));
+  EXPECT_OK(dock_Layout_reopen(&layout, count));
+  dock_Frame frame = dock_Layout_frame(&layout);
+  EXPECT(frame.groups.size == (size_t)count);
+  dock_Group group = frame.groups.data[0];
+  EXPECT(group.tabs.size == 2 && group.tabs.data[1] == count && group.front == 0);
+  dock_drop_Frame(&frame);
+  dock_drop_Layout(&layout);
+}
+
 static void *test_deep_layouts(void *count) {
   test_a_row_of_many_panes_in_the_largest_window(*(int *)count);
   test_many_panes_each_first_open_at_the_right_edge(*(int *)count);
+  test_a_lone_tab_that_is_dropped_beside_itself_stays_in_its_group(*(int *)count);
   return NULL;
 }
 
