@@ -133,7 +133,17 @@ static void test_the_layout_outlives_a_preview(const Fault *fault, dock_Heap *he
   dock_Layout layout = new_row(heap, fault->panes);
   dock_Frame before = dock_Layout_frame(&layout);
   EXPECT(in_small_stack(try_preview, preview_heap, &layout, &fault->drop) == fault->status);
-  EXPECT(preview_heap == NULL || preview_heap->size == 0);
+  if (preview_heap != NULL) {
+    EXPECT(preview_heap->size == 0);
+    dock_free_heap(preview_heap);
+  }
+
+  // If a preview returns, freeing its heap frees its result, and leaves the layout alone.
+  dock_Heap next_heap = {0};
+  EXPECT_RETURNS(&next_heap, dock_Layout_preview(&layout, 0, &valid_drop));
+  EXPECT(next_heap.size > 0);
+  dock_free_heap(&next_heap);
+  EXPECT(next_heap.size == 0);
 
   dock_Frame after = dock_Layout_frame(&layout);
   EXPECT(after.groups.size == (size_t)fault->panes);
