@@ -19,6 +19,14 @@ None.
    it, whatever I did before.
 9. **A lone tab stays in its group.** If I drop a group's only open tab beside itself, every closed
    pane still reopens just where it would have without that drop.
+10. **A save brings my layout back.** If I save, and load into a layout with the same window,
+    thickness, panes and minimums, I get the same layout, and it answers every later request as the
+    original would, apart from the dividers' ids.
+11. **No bytes can harm a layout.** Whatever I load, either it's refused and nothing changes, or I get
+    a layout that keeps every other rule. No bytes abort the host, then or later, or take time or
+    memory out of proportion to their length. The stack that's needed depends only on the panes that
+    the host has added.
+12. **A save outlasts its release.** Every later release loads it.
 
 ## Other rules that a user would notice
 The owner has decided the first six.
@@ -56,3 +64,19 @@ The owner has decided the first six.
   or removing that one ends the maximize, and reopening another doesn't.
 - Closing a maximized pane shows the others. It reopens maximized, unless the user has docked,
   selected, dragged, maximized or restored since.
+- A save has each pane's place, each split's exact proportions, which panes are open, the order in
+  which they were selected, and any maximize, even of a closed pane. The window, the dividers'
+  thickness and ids, the minimums and panes that were never opened make no difference to its text.
+  So 300 to 500 pixels and 600 to 1,000 are saved alike.
+- Loading replaces the whole arrangement, and keeps the layout's window, thickness, panes and minimums.
+  A window that's too small is no reason to refuse, and nor is a save with no panes.
+- A saved pane that the layout lacks is left out, as if it had been removed before saving. A pane that
+  the save lacks is as if it had just been added.
+- Every loaded divider gets an id that the layout has never used, so a drag that was under way is refused.
+- Saving straight after a load gives the same text, if no pane was left out. So any other spelling of
+  a save, such as `04` for `4`, is damaged even if its checksum is right.
+- Any run of carriage returns and line feeds after a save is ignored. A save that's cut short, has a
+  byte changed or has anything else after it is damaged.
+- A save is impossible, and so damaged, if it breaks a rule of the format in README.md, even for a pane
+  that the layout lacks. One that keeps those rules loads, whether or not any requests could have made it.
+- An intact save of a later version has its own problem, whatever its body holds.
