@@ -1,0 +1,40 @@
+// What every version of the format has around its body, as in `dock:1:BODY:0a1b2c3d.`
+//
+// No release may change this. It's how an older one tells a later save from a damaged one.
+
+import codec
+import crc
+
+const line_endings = ascii_set("\r\n")
+
+// The checksum's eight digits, and the marks on each side of them.
+const trailer_size = 10
+
+pub data Contents { version: [u8], body: [u8] }
+
+// The body mustn't have a period, since that marks the end.
+pub fn seal(version: Str, body: Str) -> Text {
+  covered = "dock:{version}:{body}"
+  covered + trailer(covered)
+}
+
+// Returns none unless the bytes are one intact save, of any version, and then only line endings.
+pub fn unseal(bytes: [u8]) -> Contents? {
+  line = bytes.trim_end_chars(line_endings)
+  if line.size < trailer_size { return none }
+  covered = line[..line.size - trailer_size]
+  if covered.has('.') or line[covered.size..] != trailer(covered).bytes { return none }
+
+  (version, body) = (try covered.strip_prefix("dock:")).cut(':')
+  if not is_version(version) { return none }
+  Contents { version, body: try body }
+}
+
+// A checksum catches any one changed byte for certain, but a cut only by chance. The period catches
+// every cut, and anything that's added.
+fn trailer(covered: [u8]) -> Text { ":{codec.hex(crc.crc32(0, covered).be_bytes())}." }
+
+// Versions count from 1, and may have any number of digits.
+fn is_version(digits: [u8]) -> Bool {
+  digits.first() is some('1'..='9') and digits.all(digit => digit.is_digit())
+}
