@@ -6,6 +6,9 @@ import ./geometry { Length, Pixels }
 // shrunk and grown again looks as it did.
 pub data Ratio { first: Pixels, second: Pixels } where first + second > 0
 
+// Whether it's in its lowest terms.
+pub fn Ratio.is_reduced(self) -> Bool { @first.gcd(@second) == 1 }
+
 pub data Shares { first: Pixels, divider: Pixels, second: Pixels }
 
 // Divides `length` as near to `ratio` as the two sides' minimums allow. If it's too short for them,

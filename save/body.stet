@@ -1,0 +1,66 @@
+// The body of a save in version 1, which is `STEPS:OPEN:SELECTED:MAXIMIZED`. README.md describes
+// it.
+
+import /layout/geometry { Axis, Pixels }
+import /layout/share { Ratio }
+import ./arrangement { Arrangement, Cut, Step }
+
+pub fn write_body(arrangement: Arrangement) -> Text {
+  steps = arrangement.steps.map(write_step).join("/")
+  maximized = if arrangement.maximized is some(pane) { "{pane}" } else { "" }
+  "{steps}:{write_numbers(arrangement.open)}:{write_numbers(arrangement.selected)}:{maximized}"
+}
+
+fn write_step(step: Step) -> Text {
+  match step {
+    :group(tabs) => write_numbers(tabs)
+    :split(cut) => {
+      letter = if cut.axis is :horizontal { "h" } else { "v" }
+      letter + write_numbers([cut.ratio.first, cut.ratio.second])
+    }
+  }
+}
+
+fn write_numbers(numbers: [Int]) -> Text { numbers.map(number => "{number}").join(",") }
+
+// Returns none unless it's just what `write_body` gives for a valid arrangement.
+pub fn read_body(body: [u8]) -> Arrangement? {
+  arrangement = try parse(body)
+  if arrangement.is_valid() and write_body(arrangement).bytes == body { arrangement } else { none }
+}
+
+fn parse(body: [u8]) -> Arrangement? {
+  [steps, open, selected, maximized] = body.split(':').list() else return none
+  Arrangement {
+    steps: try parse_steps(steps),
+    open: try parse_numbers(open),
+    selected: try parse_numbers(selected),
+    maximized: if maximized.is_empty() { none } else { try maximized.to_int() },
+  }
+}
+
+fn parse_steps(text: [u8]) -> List<Step>? {
+  var steps = List<Step>()
+  if text.is_empty() { return steps }
+  for part in text.split('/').list() { steps.push(try parse_step(part)) }
+  steps
+}
+
+fn parse_step(text: [u8]) -> Step? {
+  axis: Axis = match text.first() {
+    some('h') => :horizontal
+    some('v') => :vertical
+    else => return :group(try parse_numbers(text))
+  }
+
+  [first, second] = try parse_numbers(text[1..]) else return none
+  if first == 0 and second == 0 { return none }
+  :split(Cut { axis, ratio: Ratio { first: try Pixels.of(first), second: try Pixels.of(second) } })
+}
+
+fn parse_numbers(text: [u8]) -> List<Int>? {
+  var numbers = List<Int>()
+  if text.is_empty() { return numbers }
+  for part in text.split(',').list() { numbers.push(try part.to_int()) }
+  numbers
+}
