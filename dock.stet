@@ -20,6 +20,10 @@ import ./layout/visible {
   Node, axis_of, could_fit, leaf_of, minimum_is_needed, open_part, position_of,
   ratios_reach_the_screen,
 }
+import ./save/arrangement { Arrangement, tabs_of }
+import ./save/body { read_body, version, write_body }
+import ./save/capture { capture }
+import ./save/envelope { seal, unseal }
 
 // Why a request was refused. A refused request changes nothing.
 pub type Problem =
@@ -33,6 +37,13 @@ pub type Problem =
   | closed_pane
   // No divider on screen has this id.
   | unknown_divider
+  // The bytes aren't an intact save, or what they say is impossible.
+  | damaged_save
+  // The save is intact, but its format is a later release's. Don't overwrite it.
+  | later_version
+
+// A pane that a save has a place for.
+pub data SavedPane { id: PaneId, is_open: Bool }
 
 // What a drop would do.
 pub data Preview {
@@ -418,6 +429,20 @@ export fn Layout.frame(self) -> Frame {
   frame
 }
 
+// Returns the arrangement as one line of printable ASCII, with no zero byte after it. Free it with
+// `dock_drop_Text`.
+export fn Layout.save(self) -> Text {
+  seal(version, write_body(capture(@tree, @panes, @maximized)))
+}
+
+// Returns the panes that a save places, in ascending order of id, or refuses as `load` would. Free
+// them with `dock_drop_SavedPaneList`.
+export fn saved_panes(save: [u8]) -> List<SavedPane> fails Problem {
+  arrangement = read_save(save)
+  open = Set.of(arrangement.open)
+  tabs_of(arrangement.steps).sorted().map(id => SavedPane { id, is_open: open.has(id) })
+}
+
 // A pane that was never added isn't open.
 export fn Layout.is_open(self, pane: PaneId) -> Bool { @panes.get(pane)?.status == :open }
 
@@ -492,6 +517,12 @@ fn Layout.open_at(edit self, pane: PaneId, drop: Drop) fails Problem {
 fn Layout.check_open(self, pane: PaneId) fails Problem {
   if not @panes.has(pane) { fail :unknown_pane }
   if not @is_open(pane) { fail :closed_pane }
+}
+
+fn read_save(save: [u8]) -> Arrangement fails Problem {
+  contents = unseal(save) else fail :damaged_save
+  if contents.version != version.bytes { fail :later_version }
+  read_body(contents.body) else fail :damaged_save
 }
 
 // The exports take any number and refuse a bad one, since C would abort on a range in a signature.

@@ -6,6 +6,12 @@ import ./geometry { Length, Pixels }
 // shrunk and grown again looks as it did.
 pub data Ratio { first: Pixels, second: Pixels } where first + second > 0
 
+// Returns the same proportions in their lowest terms.
+pub fn Ratio.reduced(self) -> Ratio {
+  divisor = @first.gcd(@second)
+  Ratio { first: @first / divisor, second: @second / divisor }
+}
+
 // Whether it's in its lowest terms.
 pub fn Ratio.is_reduced(self) -> Bool { @first.gcd(@second) == 1 }
 

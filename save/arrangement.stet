@@ -20,7 +20,7 @@ pub data Arrangement {
 }
 
 // Returns the panes that have a place.
-pub fn Arrangement.placed(self) -> List<PaneId> { @steps.flat_map(step => step.tabs()) }
+pub fn tabs_of(steps: [Step]) -> List<PaneId> { steps.flat_map(step => step.tabs()) }
 
 fn Step.tabs(self) -> List<PaneId> {
   match self {
@@ -31,7 +31,7 @@ fn Step.tabs(self) -> List<PaneId> {
 
 // Whether it's the arrangement of some layout, in the one form that saving would give it.
 pub fn Arrangement.is_valid(self) -> Bool {
-  panes = @placed()
+  panes = tabs_of(@steps)
   placed = Set.of(panes)
   is_one_tree(@steps)
     and placed.size == panes.size

@@ -5,6 +5,9 @@ import /layout/geometry { Axis, Pixels }
 import /layout/share { Ratio }
 import ./arrangement { Arrangement, Cut, Step }
 
+// A release that changes the body has to raise this, and still read each earlier version.
+pub const version = "1"
+
 pub fn write_body(arrangement: Arrangement) -> Text {
   steps = arrangement.steps.map(write_step).join("/")
   maximized = if arrangement.maximized is some(pane) { "{pane}" } else { "" }
