@@ -24,6 +24,7 @@ import ./save/arrangement { Arrangement, tabs_of }
 import ./save/body { read_body, version, write_body }
 import ./save/capture { capture }
 import ./save/envelope { seal, unseal }
+import ./save/rebuild { rebuild_tree, reset_panes }
 
 // Why a request was refused. A refused request changes nothing.
 pub type Problem =
@@ -95,28 +96,30 @@ pub type Layout {
   }
 
   // No other request makes a pane come or go.
-  claim every method except [remove, dock, close, reopen, open_at] {
+  claim every method except [remove, dock, close, reopen, open_at, load] {
     every id: PaneId { @is_open(id) == (old self).is_open(id) }
   }
 
   // A pane counts as never opened from when it's added until it first opens, whatever else happens.
-  claim every method except [add, remove] {
+  claim every method except [add, remove, load] {
     every id: PaneId {
       @was_never_opened(id) == ((old self).was_never_opened(id) and not @is_open(id))
     }
   }
 
   // No other request changes the order in which the panes were selected.
-  claim every method except [remove, dock, select] {
+  claim every method except [remove, dock, select, load] {
     every id: PaneId { selected_at(@panes, id) == selected_at(old @panes, id) }
   }
 
   // **A closed pane keeps its place.** Only these requests move a pane or a divider, and their own
   // claims say what they leave alone.
-  claim every method except [remove, dock, reopen, open_at, drag] { identical(@tree, old @tree) }
+  claim every method except [remove, dock, reopen, open_at, drag, load] {
+    identical(@tree, old @tree)
+  }
 
   // Only these requests start or end a maximize.
-  claim every method except [remove, dock, select, maximize, restore, drag] {
+  claim every method except [remove, dock, select, maximize, restore, drag, load] {
     @maximized == old @maximized
   }
 
@@ -433,6 +436,19 @@ export fn Layout.frame(self) -> Frame {
 // `dock_drop_Text`.
 export fn Layout.save(self) -> Text {
   seal(version, write_body(capture(@tree, @panes, @maximized)))
+}
+
+// Replaces the whole arrangement with a save's, and keeps the window, the panes and their minimums.
+// A saved pane that the layout lacks is left out, and one that the save lacks is as if it had just
+// been added. Every divider gets a new id. `save` may be any bytes at all.
+export fn Layout.load(edit self, save: [u8]) fails Problem {
+  claim if fails { identical(self, old self) }
+
+  arrangement = read_save(save)
+  @tree = rebuild_tree(arrangement.steps, @panes, edit @next_divider)
+  reset_panes(edit @panes, arrangement)
+  @selections = arrangement.selected.size
+  @maximized = if arrangement.maximized is some(pane) and @panes.has(pane) { pane } else { none }
 }
 
 // Returns the panes that a save places, in ascending order of id, or refuses as `load` would. Free

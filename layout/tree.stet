@@ -251,7 +251,7 @@ fn attach(take tree: Tree, pane: PaneId, side: Side, parts: u8, divider: Divider
 }
 
 // A split with an empty side is pointless, so its other side takes its place.
-fn join(take split: Split) -> Tree {
+pub fn join(take split: Split) -> Tree {
   if split.first is :group([]) { return split.second }
   if split.second is :group([]) { return split.first }
   :split(split)

@@ -1,7 +1,8 @@
 // Saving, listing and loading, through the calls that a host makes.
 
-import /dock { Layout, SavedPane, saved_panes }
+import /dock { Layout, Problem, saved_panes }
 import /layout/tree { Beside }
+import /save/envelope { seal }
 
 fn layout_of(panes: [Int], width: Int = 804, height: Int = 604, thickness: Int = 4) -> Layout {
   var layout = Layout.new(width, height, thickness)
@@ -80,4 +81,130 @@ test "a listing has each pane that has a place, in ascending order" {
 test "a listing tells a later version from damage" {
   expect saved_panes(later_save) fails :later_version
   expect saved_panes(original_save.replace("dock:1", "dock:2")) fails :damaged_save
+}
+
+fn loaded(take layout: Layout, save: Str) -> Layout {
+  layout.load(save)
+  layout
+}
+
+test "closed panes reopen where they were, whatever order the panes were added in" {
+  var layout = loaded(layout_of([5, 4, 3, 2, 1]), original_save)
+  expect sketch(layout) == original_sketch and layout.save() == original_save
+  layout.reopen(2)
+  layout.reopen(5)
+  expect sketch(layout) == "[4] at 0,0 300x604; 1 [2] 3 at 304,0 500x300; [5] at 304,304 500x300"
+}
+
+test "a layout keeps its own window and minimums, and the saved proportions outlast them" {
+  var layout = layout_of([1, 2, 3, 4, 5], 1608, 904, 8)
+  layout.set_minimum(4, 700, 100)
+  layout.load(original_save)
+  expect sketch(layout) == "[4] at 0,0 700x904; [1] 3 at 708,0 900x904"
+  expect layout.save() == original_save
+  layout.set_minimum(4, 100, 100)
+  expect sketch(layout) == "[4] at 0,0 600x904; [1] 3 at 608,0 1000x904"
+}
+
+test "a save loads into a window that's too small" {
+  var layout = loaded(layout_of([1, 2, 3, 4, 5], 150), original_save)
+  expect sketch(layout) == "[4] at 0,0 73x604; [1] 3 at 77,0 73x604"
+  layout.resize(804, 604)
+  expect sketch(layout) == original_sketch
+}
+
+test "a pane that the layout lacks is left out, and one that the save lacks starts afresh" {
+  var layout = layout_of([1, 3, 5, 6])
+  layout.dock(6, :edge(:left))
+  layout.load(original_save)
+  expect sketch(layout) == "[1] 3 at 0,0 804x604"
+  expect layout.frame().dividers.is_empty() and not layout.is_open(6)
+  expect layout.reopen(4) fails :unknown_pane
+  layout.reopen(5)
+  layout.reopen(6)
+  expect sketch(layout) == "[1] 3 at 0,0 600x300; [5] at 0,304 600x300; [6] at 604,0 200x604"
+}
+
+test "a drag that was under way is refused after a load" {
+  var layout = original()
+  noted = divider_of(layout)
+  layout.reopen(5)
+  used = layout.frame().dividers.map(divider => divider.id)
+  layout.load(original_save)
+  expect sketch(layout) == original_sketch
+  expect layout.drag(noted, 200) fails :unknown_divider
+  layout.reopen(5)
+  expect layout.frame().dividers.all(divider => not used.has(divider.id))
+}
+
+test "a load replaces the whole arrangement, even with an empty one" {
+  var layout = loaded(original(), original_save)
+  layout.dock(4, :into(1))
+  layout.maximize(4)
+  layout.load(original_save)
+  expect sketch(layout) == original_sketch and layout.maximized_pane() is none
+
+  layout.load(layout_of([]).save())
+  expect layout.frame().groups.is_empty()
+  layout.reopen(5)
+  expect sketch(layout) == "[5] at 0,0 804x604"
+}
+
+test "a pane that was closed while maximized reopens maximized, unless it was left out" {
+  var before = original()
+  before.maximize(3)
+  before.close(3)
+
+  var layout = loaded(new_layout(), before.save())
+  expect sketch(layout) == "[4] at 0,0 300x604; [1] at 304,0 500x604"
+  expect layout.maximized_pane() is none
+  layout.reopen(3)
+  expect layout.maximized_pane() == 3
+
+  var lacking = loaded(layout_of([1, 2, 4, 5]), before.save())
+  lacking.add(3, 100, 100)
+  lacking.reopen(3)
+  expect lacking.maximized_pane() is none
+  expect sketch(lacking).ends_with("[3] at 604,0 200x604")
+}
+
+fn expect_refusal(edit layout: Layout, bytes: [u8], problem: Problem) {
+  frame = layout.frame()
+  var problems = List<Problem>()
+  layout.load(bytes) catch refusal { problems.push(refusal) }
+  _ = saved_panes(bytes) catch refusal { problems.push(refusal) }
+  expect problems == [problem, problem]
+  expect layout.frame() == frame and layout.save() == original_save
+}
+
+test "a save that's cut short, doubled or of a later version is refused" {
+  var layout = original()
+  for size in 0..original_save.size {
+    expect_refusal(edit layout, original_save.bytes[..size], :damaged_save)
+  }
+
+  expect_refusal(edit layout, original_save + original_save, :damaged_save)
+  expect_refusal(edit layout, later_save, :later_version)
+}
+
+test "a save with any one byte changed is refused" {
+  var layout = original()
+  for at, byte in original_save.bytes {
+    var bytes = copy original_save.bytes
+    for other in 0..=255 {
+      bytes[at] = u8(other)
+      if other != byte { expect_refusal(edit layout, bytes, :damaged_save) }
+    }
+  }
+}
+
+test "a save that's impossible is refused, even if the layout lacks the pane that makes it so" {
+  var layout = original()
+  expect_refusal(edit layout, seal("1", each("1/1/h1,1:1::", "1,9,9:1::")), :damaged_save)
+}
+
+test "a line ending after a save is ignored" {
+  text = original_save + each("\n", "\r\n")
+  expect loaded(new_layout(), text).save() == original_save
+  expect saved_panes(text) == saved_panes(original_save)
 }
