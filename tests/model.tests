@@ -58,6 +58,11 @@ pub fn Model.remove(edit self, pane: Int) {
   if @maximized == pane { @maximized = none }
 }
 
+// Takes the arrangement of a model that was saved, and keeps the window and the minimums.
+pub fn Model.load(edit self, saved: Model) {
+  self = Model { ..saved, window: @window, thickness: @thickness, minimums: @minimums }
+}
+
 pub fn Model.dock(edit self, pane: Int, drop: Drop) {
   stays = drop is :beside(beside) and beside.pane == pane and @open_tabs_with(pane) == [pane]
   if not stays { @put(pane, drop) }

@@ -1,5 +1,6 @@
 // Saving, listing and loading, through the calls that a host makes.
 
+import random
 import /dock { Layout, Problem, saved_panes }
 import /layout/tree { Beside }
 import /save/envelope { seal }
@@ -207,4 +208,37 @@ test "a line ending after a save is ignored" {
   text = original_save + each("\n", "\r\n")
   expect loaded(new_layout(), text).save() == original_save
   expect saved_panes(text) == saved_panes(original_save)
+}
+
+// A checksum stops nearly all random bytes, so these are edits that have a right one.
+test "a forged save is refused, or gives a layout that works" (seed: u64) {
+  var rng = random.new(seed)
+  alphabet = "0123456789,/:-hv".bytes
+  for _ in 0..50 {
+    var body = copy "4/1,2,3/5/v1,1/h3,5:1,3,4:3,4,5,1,2:3".bytes
+    for _ in 0..=rng.below(3) {
+      at = rng.below(body.size - 2)
+      body.remove_range(at, at + rng.below(3))
+      if rng.below(2) == 0 { body.insert(at, alphabet[rng.below(alphabet.size)]) }
+    }
+
+    check_forgery(seal("1", body.utf8_lossy()))
+  }
+}
+
+fn check_forgery(save: Str) {
+  listed = saved_panes(save) catch _ {
+    var layout = original()
+    return expect_refusal(edit layout, save, :damaged_save)
+  }
+
+  ids = listed.map(pane => pane.id)
+  var layout = loaded(layout_of(ids), save)
+  expect layout.save() == save
+  expect listed.all(pane => layout.is_open(pane.id) == pane.is_open)
+
+  for id in ids { layout.reopen(id) }
+  layout.restore()
+  for divider in layout.frame().dividers { layout.drag(divider.id, 400) }
+  expect layout.frame().groups.flat_map(group => group.tabs).sorted() == ids
 }

@@ -1,7 +1,7 @@
 // Long sessions of random requests, in which the frame is compared with a model's after each one.
 
 import random
-import /dock { Layout }
+import /dock { Layout, saved_panes }
 import /layout/frame { Frame, Group }
 import /layout/geometry { Axis, Extent, Rect, max_pixels }
 import /layout/tree { Beside, Drop, Side }
@@ -182,14 +182,18 @@ fn Session.check_frame(edit self) {
   expect @layout.maximized_pane() == @model.maximized_pane()
 }
 
+fn Session.play(edit self, steps: Int) {
+  for _ in 0..steps {
+    @step()
+    @check_frame()
+  }
+}
+
 fn run_session(seed: u64, side: Int, minimum: Int) {
   var rng = random.new(seed)
   thickness = rng.below(4)
   var session = Session(rng, side, minimum, thickness)
-  for _ in 0..100 {
-    session.step()
-    session.check_frame()
-  }
+  session.play(100)
 }
 
 test "after each request, the frame is the one that the models give" (seed: u64) {
@@ -265,4 +269,76 @@ test "the frame is still the model's with the largest and smallest sizes" (seed:
 
     session.check_frame()
   }
+}
+
+fn played_session(seed: u64) -> Session {
+  var rng = random.new(seed)
+  var session = Session(random.new(seed), 60, rng.below(4), rng.below(4))
+  session.play(rng.below(40))
+  session
+}
+
+// Returns a new layout with the session's window and minimums, and only these panes.
+fn Session.new_layout(self, panes: [Int]) -> Layout {
+  var layout = Layout.new(@model.window.width, @model.window.height, @model.thickness)
+  for pane in panes {
+    layout.add(pane, @model.minimums[pane].width, @model.minimums[pane].height)
+  }
+
+  layout
+}
+
+fn all_panes() -> List<Int> { List.filled_by(pane_count, pane => pane) }
+
+test "a layout that's loaded answers later requests as the one that was saved does" (seed: u64) {
+  var original = played_session(seed)
+  save = original.layout.save()
+  listed = saved_panes(save).map(pane => (pane.id, pane.is_open))
+  placed = all_panes().filter(pane => original.model.has_place(pane))
+  expect listed == placed.map(pane => (pane, original.model.open.has(pane)))
+
+  var layout = original.new_layout(all_panes().reversed())
+  layout.load(save)
+  var restarted = Session { ..original, layout, divider_ids: Map() }
+  for _ in 0..20 {
+    restarted.check_frame()
+    expect restarted.layout.save() == original.layout.save()
+    original.step()
+    restarted.step()
+  }
+}
+
+test "a pane that's left out of a load is as if it had been removed before saving" (seed: u64) {
+  var session = played_session(seed)
+  var rng = random.new(seed)
+  kept = all_panes().filter(_ => rng.below(3) > 0)
+  var layout = session.new_layout(kept)
+  layout.load(session.layout.save())
+
+  for pane in all_panes().filter(pane => not kept.has(pane)) {
+    session.layout.remove(pane)
+    session.model.remove(pane)
+    layout.add(pane, session.model.minimums[pane].width, session.model.minimums[pane].height)
+  }
+
+  expect layout.save() == session.layout.save()
+  session.layout = layout
+  session.divider_ids.clear()
+  session.check_frame()
+  session.play(20)
+}
+
+test "switching back to a workspace gives the model's frame, with new dividers" (seed: u64) {
+  var session = played_session(seed)
+  (save, saved_model) = (session.layout.save(), copy session.model)
+  session.play(20)
+  used = session.divider_ids.values()
+
+  session.layout.load(save)
+  session.model.load(saved_model)
+  session.divider_ids.clear()
+  expect session.layout.save() == save
+  session.check_frame()
+  session.play(20)
+  expect session.divider_ids.all((_, id) => not used.has(id))
 }
