@@ -5,7 +5,7 @@ import /dock { Layout, Problem, saved_panes }
 import /layout/tree { Beside }
 import /save/envelope { seal }
 
-fn layout_of(panes: [Int], width: Int = 804, height: Int = 604, thickness: Int = 4) -> Layout {
+pub fn layout_of(panes: [Int], width: Int = 804, height: Int = 604, thickness: Int = 4) -> Layout {
   var layout = Layout.new(width, height, thickness)
   for pane in panes { layout.add(pane, 100, 100) }
   layout
@@ -38,7 +38,7 @@ const empty_save = "dock:1:::::03e6f7fb."
 const later_save = "dock:2:anything:44767df5."
 
 // Each group's tabs, with the one in front in brackets, and its rectangle.
-fn sketch(layout: Layout) -> Text {
+pub fn sketch(layout: Layout) -> Text {
   layout.frame().groups
     .map(group => {
       tabs = group.tabs.map(tab => if tab == group.front { "[{tab}]" } else { "{tab}" }).join(" ")
