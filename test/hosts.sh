@@ -14,6 +14,9 @@ compile tests
 dist/test/tests 51 128
 dist/test/tests 2501 1024
 
+compile saves
+dist/test/saves 200000
+
 compile stops
 dist/test/stops
 

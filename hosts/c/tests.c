@@ -1,20 +1,6 @@
 // Tests the built library through its C header.
 #include "testing.h"
 
-static bool is_refused(dock_NothingOrProblem outcome, dock_Problem problem) {
-  return outcome.kind == dock_NothingOrProblem_failed && outcome.failed == problem;
-}
-
-static bool is_rect(dock_Rect rect, int64_t x, int64_t y, int64_t width, int64_t height) {
-  return rect.x == x && rect.y == y && rect.width == width && rect.height == height;
-}
-
-static dock_Layout new_layout(int64_t width, int64_t height) {
-  dock_LayoutOrProblem made = dock_Layout_new(width, height, 4);
-  EXPECT(made.kind == dock_LayoutOrProblem_ok);
-  return made.ok;
-}
-
 static dock_Drop beside(int64_t pane, dock_Side side) {
   return (dock_Drop){.kind = dock_Drop_beside, .beside = {.pane = pane, .side = side}};
 }
@@ -153,10 +139,30 @@ static void test_a_lone_tab_that_is_dropped_beside_itself_stays_in_its_group(int
   dock_drop_Layout(&layout);
 }
 
+static void test_a_deep_layout_is_saved_and_loaded(int count) {
+  dock_Layout layout = new_layout(dock_max_pixels, 100);
+  for (int pane = 0; pane < count; pane++) EXPECT_OK(dock_Layout_add(&layout, pane, 10, 10));
+  for (int pane = 0; pane < count; pane++) EXPECT_OK(dock_Layout_reopen(&layout, pane));
+  dock_Frame before = dock_Layout_frame(&layout);
+  dock_Text save = dock_Layout_save(&layout);
+  EXPECT_OK(dock_Layout_load(&layout, (dock_Bytes){(const uint8_t *)save.data, save.size}));
+
+  dock_Frame after = dock_Layout_frame(&layout);
+  EXPECT(after.groups.size == (size_t)count);
+  for (int at = 0; at < count; at++) {
+    EXPECT(is_same_rect(after.groups.data[at].rect, before.groups.data[at].rect));
+  }
+  dock_drop_Frame(&after);
+  dock_drop_Text(&save);
+  dock_drop_Frame(&before);
+  dock_drop_Layout(&layout);
+}
+
 static void *test_deep_layouts(void *count) {
   test_a_row_of_many_panes_in_the_largest_window(*(int *)count);
   test_many_panes_each_first_open_at_the_right_edge(*(int *)count);
   test_a_lone_tab_that_is_dropped_beside_itself_stays_in_its_group(*(int *)count);
+  test_a_deep_layout_is_saved_and_loaded(*(int *)count);
   return NULL;
 }
 
