@@ -84,6 +84,13 @@ static void drag_mouse(dock_Layout *layout, int x, int y, int dx, int dy) {
   dock_drop_Frame(&frame);
 }
 
+// Keeps the arrangement that's on screen in `leaving`, and shows the one in `entering`.
+static void switch_workspace(dock_Layout *layout, dock_Text *leaving, const dock_Text *entering) {
+  dock_drop_Text(leaving);
+  *leaving = dock_Layout_save(layout);
+  check(dock_Layout_load(layout, (dock_Bytes){(const uint8_t *)entering->data, entering->size}));
+}
+
 int main(void) {
   dock_LayoutOrProblem made = dock_Layout_new(WIDTH, HEIGHT, 1);
   if (made.kind == dock_LayoutOrProblem_failed) refused(made.failed);
@@ -114,6 +121,23 @@ int main(void) {
 
   check(dock_Layout_maximize(layout, LOG));
   show("Log is maximized.", layout);
+  dock_Layout_restore(layout);
 
+  // The second workspace starts as a copy of the first.
+  dock_Text modeling = dock_Layout_save(layout), drafting = dock_Layout_save(layout);
+  check(dock_Layout_close(layout, MODEL));
+  check(dock_Layout_dock(layout, LOG, &(dock_Drop){.kind = dock_Drop_into, .into = PARTS}));
+  drag_mouse(layout, 24, 4, -10, 0);
+  show("A second workspace is arranged, for drafting.", layout);
+
+  switch_workspace(layout, &drafting, &modeling);
+  show("The user switches to the first workspace.", layout);
+  switch_workspace(layout, &modeling, &drafting);
+  show("The user switches back to the second.", layout);
+  printf("The first is saved as %.*s\n", (int)modeling.size, modeling.data);
+  printf("The second is saved as %.*s\n", (int)drafting.size, drafting.data);
+
+  dock_drop_Text(&modeling);
+  dock_drop_Text(&drafting);
   dock_drop_Layout(layout);
 }
