@@ -1,7 +1,8 @@
 # dock
 A layout of split panes and tab groups, as a library for a program in C. Your program keeps the
 windows, the mouse and the drawing. It asks to dock, close, reopen or maximize a pane, or to drag a
-divider, and gets back rectangles that cover the window exactly.
+divider, and gets back rectangles that cover the window exactly. It can save an arrangement as a line
+of text, and load it again.
 
 ## Build it, and run the demo
 ```sh
@@ -9,7 +10,8 @@ stet release --lib c dock.stet -o dist/c
 cc -O2 -iquote dist/c hosts/c/demo.c dist/c/libdock.a -pthread -o dist/demo
 dist/demo
 ```
-The demo is a small host that draws its layouts as text. All that it prints is in hosts/c/demo.txt.
+The demo is a small host that draws its layouts as text, and ends by switching between two workspaces.
+All that it prints is in hosts/c/demo.txt.
 ```text
 Drawing hovers over the right side of Model.
   [Parts]........|[Model]................|[Drawing]###############
@@ -74,6 +76,7 @@ Each of these follows `dock_Layout_`. The generated header, dist/c/dock.h, docum
 | `maximize`, `restore`, `maximized_pane` | Shows one pane alone, or all of them again. |
 | `drag` | Moves a divider toward a position. Its id stays the same throughout a drag. |
 | `frame` | Returns the groups and dividers to draw, and the smallest window that they fit in. |
+| `save`, `load` | Returns the arrangement as a line of text, or replaces it with a saved one. |
 
 - A group's rectangle includes its tab strip, so count the strip in each pane's minimum.
 - Sizes go from 0 to 2^31 - 1. A bad size or id is refused with a `dock_Problem`.
@@ -102,6 +105,106 @@ A `dock_Heap` starts zeroed. If you make a layout with one, every call that chan
 layout has to use the same one, and otherwise none of those calls may use a heap. So to try a drop
 without risking the layout, preview it with a heap of its own, and then call `dock_free_heap` on that.
 Other calls, such as `frame`, can run out of stack too, and need a `dock_TRY` of their own.
+
+## Save it, and load it again
+A save has each pane's place, open or closed, each split's exact proportions, the order in which the
+panes were selected, and any maximize. It has nothing of the window, the dividers' thickness and ids,
+the minimums, or panes that were never opened. To switch workspaces, save one and load another.
+
+This host loads at start, and saves at exit. `dock_saved_panes` needs no layout, and lists a save's
+panes in ascending order of id, so that the host can bring back its documents first.
+```c
+#include <errno.h>
+#include <stdio.h>
+#include <stdlib.h>
+#include "dock.h"
+
+// Returns whether the file may be overwritten.
+static bool load_at_start(dock_Layout *layout, const char *path) {
+  FILE *file = fopen(path, "rb");
+  if (!file) return errno == ENOENT;
+  char *line = NULL;
+  size_t capacity = 0;
+  ssize_t size = getline(&line, &capacity, file);
+  bool may_overwrite = !ferror(file);
+  fclose(file);
+
+  dock_Bytes save = {(const uint8_t *)line, size < 0 ? 0 : (size_t)size};
+  dock_SavedPaneListOrProblem listed = dock_saved_panes(save);
+  if (listed.kind == dock_SavedPaneListOrProblem_ok) {
+    for (size_t i = 0; i < listed.ok.size; i++) {
+      dock_SavedPane pane = listed.ok.data[i];
+      // Ids from 100 to 199 are this host's documents. Only add panes that you know.
+      if (pane.is_open && pane.id >= 100 && pane.id < 200) dock_Layout_add(layout, pane.id, 300, 200);
+    }
+    dock_drop_SavedPaneList(&listed.ok);
+    dock_Layout_load(layout, save);  // It accepts whatever the listing does.
+  } else if (listed.failed == dock_Problem_later_version) {
+    may_overwrite = false;
+  }
+  free(line);
+  return may_overwrite;
+}
+
+// It writes a draft first, so that a full disk doesn't cost the last save.
+static bool save_at_exit(const dock_Layout *layout, const char *path, const char *draft) {
+  FILE *file = fopen(draft, "wb");
+  if (!file) return false;
+  dock_Text save = dock_Layout_save(layout);  // It has no zero byte after it.
+  bool written = fwrite(save.data, 1, save.size, file) == save.size && fputc('\n', file) != EOF;
+  dock_drop_Text(&save);
+  return fclose(file) == 0 && written && rename(draft, path) == 0;
+}
+
+int main(void) {
+  dock_LayoutOrProblem made = dock_Layout_new(804, 600, 4);
+  if (made.kind == dock_LayoutOrProblem_failed) return 1;
+  dock_Layout *layout = &made.ok;
+  for (int pane = 1; pane <= 2; pane++) {  // This arrangement stays if nothing is loaded.
+    dock_Layout_add(layout, pane, 100, 100);
+    dock_Layout_reopen(layout, pane);
+  }
+
+  bool may_overwrite = load_at_start(layout, "layout.txt");
+  // The user works here.
+  if (may_overwrite && !save_at_exit(layout, "layout.txt", "layout.new")) perror("layout.txt");
+  dock_drop_Layout(layout);
+}
+```
+- Add your panes before you load. A saved pane that the layout lacks is left out, as if it had been
+  removed before saving. A pane that the save lacks is closed and has no place, as if it had just been added.
+- Every loaded divider gets a new id, so a drag that was under way is refused.
+- Loading and listing take any bytes, and ignore line endings after the save. They refuse a save that's
+  cut short, changed, followed by anything else or impossible with `dock_Problem_damaged_save`, and an
+  intact one of a later version with `dock_Problem_later_version`.
+- Their time and memory follow the save's length, and neither recurses, however deep the save is. Later
+  requests, `save` included, need stack for the depth of the panes that you've added, as above.
+
+### The format
+```text
+dock:VERSION:STEPS:OPEN:SELECTED:MAXIMIZED:CHECKSUM.
+dock:1:4/1,2,3/5/v1,1/h3,5:1,3,4:3,4,5,1,2::5ef7fa1b.
+```
+In this one, pane 4 has the left 3/8 of the window. On the right, tabs 1, 2 and 3 are above pane 5.
+Panes 2 and 5 are closed.
+
+| Field | What it holds |
+|-|-|
+| VERSION | 1. A later version is any greater whole number. |
+| STEPS | The groups and splits, separated by `/`, or nothing if no pane has a place. A group is its tabs' ids in order, open or closed. A split comes after the steps of its left or top side and then those of the other. It's `h` for side by side or `v` for one above the other, and then the two sides' shares. |
+| OPEN | The open panes, in ascending order. |
+| SELECTED | The panes that have been selected or docked, with the latest last. |
+| MAXIMIZED | The maximized pane, even if it's closed, or nothing. |
+| CHECKSUM | The CRC-32, as in gzip, of all that comes before this field's colon, as eight lowercase hex digits. |
+
+Numbers are decimal, with no `+`, no leading zero and no `-0`, and a list of them is separated by commas.
+An id fits in 64 bits with a sign. Shares go from 0 to 2^31 - 1, and their greatest common divisor is 1.
+The steps have to make one tree, with no empty group and no pane twice. The other fields may only name
+panes of that tree, and none twice in one field.
+
+Every version keeps the frame of `dock:VERSION:…:CHECKSUM.`, with no other period, so that an older
+release can tell a later save from a damaged one. tests/old_saves.tests has saves that every release
+has to load.
 
 ## What's proved
 For every layout, and every window size:
@@ -183,5 +286,8 @@ can show, since it would have to use that layout.
 | layout/place.stet, layout/sides.stet | What the claims mean by keeping a place, and by being drawn in it |
 | layout/moves.stet | What they mean by the best drag |
 | layout/proofs/ | The proof that a drag is the best one |
+| save/envelope.stet, save/body.stet | A save's text: its version and checksum, and what's between them |
+| save/arrangement.stet | What a save holds, and which saves are possible |
+| save/capture.stet, save/rebuild.stet | From a layout to an arrangement, and back |
 | proved.stet | The rules that span several calls |
 | tests/, hosts/c/ | Random sessions and their models, and the demo and tests in C |
