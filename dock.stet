@@ -444,6 +444,11 @@ export fn Layout.save(self) -> Text {
 export fn Layout.load(edit self, save: [u8]) fails Problem {
   claim if fails { identical(self, old self) }
 
+  // No divider has an id that the host may have kept.
+  claim if succeeds {
+    every id: DividerId { id >= old @next_divider or splits(@tree, id) == 0 }
+  }
+
   arrangement = read_save(save)
   @tree = rebuild_tree(arrangement.steps, @panes, edit @next_divider)
   reset_panes(edit @panes, arrangement)
@@ -536,6 +541,8 @@ fn Layout.check_open(self, pane: PaneId) fails Problem {
 }
 
 fn read_save(save: [u8]) -> Arrangement fails Problem {
+  claim if succeeds { result.is_possible() }
+
   contents = unseal(save) else fail :damaged_save
   if contents.version != version.bytes { fail :later_version }
   read_body(contents.body) else fail :damaged_save

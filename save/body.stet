@@ -28,6 +28,8 @@ fn write_numbers(numbers: [Int]) -> Text { numbers.map(number => "{number}").joi
 
 // Returns none unless it's just what `write_body` gives for a valid arrangement.
 pub fn read_body(body: [u8]) -> Arrangement? {
+  claim if result is some(arrangement) { arrangement.is_possible() }
+
   arrangement = try parse(body)
   if arrangement.is_valid() and write_body(arrangement).bytes == body { arrangement } else { none }
 }

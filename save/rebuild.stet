@@ -1,14 +1,36 @@
 // Makes a layout's parts from a valid arrangement, for just the panes that the layout has.
 
-import /layout/pane { Pane, Panes }
-import /layout/tree { DividerId, Split, Tree, join }
-import ./arrangement { Arrangement, Step, tabs_of }
+import /layout/pane { PaneId, Panes }
+import /layout/tree { DividerId, Split, Tree, join, places, splits }
+import ./arrangement { Arrangement, Step, are_sound, tabs_of, times_placed, trees_after, turn_of }
 
 // A pane that's missing is left out as its group is made, so no tree here gets deeper than the
 // layout's own panes allow, however deep the save is.
 pub fn rebuild_tree(steps: [Step], panes: Panes, edit next_divider: DividerId) -> Tree {
+  proved require are_sound(steps) and trees_after(steps) <= 1
+
+  claim every id: PaneId {
+    places(result, id) == if panes.has(id) { times_placed(steps, id) } else { 0 }
+  }
+
+  claim next_divider >= old next_divider
+  claim every id: DividerId {
+    splits(result, id) <= if old next_divider <= id < next_divider { 1 } else { 0 }
+  }
+
   var trees = List<Tree>()
-  for step in steps {
+  for at, step in steps {
+    invariant trees.size == trees_after(steps[..at]) and next_divider >= old next_divider
+    invariant every id: PaneId {
+      trees.sum(tree => places(tree, id))
+        == if panes.has(id) { times_placed(steps[..at], id) } else { 0 }
+    }
+
+    invariant every id: DividerId {
+      trees.sum(tree => splits(tree, id))
+        <= if old next_divider <= id < next_divider { 1 } else { 0 }
+    }
+
     match step {
       :group(tabs) => trees.push(:group(tabs.filter(tab => panes.has(tab))))
       :split(cut) => {
@@ -32,16 +54,41 @@ pub fn rebuild_tree(steps: [Step], panes: Panes, edit next_divider: DividerId) -
 
 // Each pane keeps only its minimum.
 pub fn reset_panes(edit panes: Panes, arrangement: Arrangement) {
-  for _, edit state in panes { state = Pane { minimum: state.minimum } }
-  for id in tabs_of(arrangement.steps) {
-    if edit panes.get(id) is some(state) { state.status = :closed }
+  claim every id: PaneId { panes.get(id)?.minimum == (old panes).get(id)?.minimum }
+  claim every id, state in panes { state.status == arrangement.status_of(id) }
+  claim every id, state in panes { state.selected_at == turn_of(arrangement.selected, id) }
+
+  placed = Set.of(tabs_of(arrangement.steps))
+  open = Set.of(arrangement.open)
+  turns = turns_of(arrangement.selected)
+  for id, edit state in panes {
+    invariant every done, it in panes {
+      _rest.has(done)
+        or it.status == arrangement.status_of(done)
+          and it.selected_at == turn_of(arrangement.selected, done)
+    }
+
+    state.status = if open.has(id) {
+      :open
+    } else if placed.has(id) {
+      :closed
+    } else {
+      :never_opened
+    }
+
+    state.selected_at = turns.get(id) else 0
+  }
+}
+
+fn turns_of(selected: [PaneId]) -> Map<PaneId, Int> {
+  claim every id: PaneId { (result.get(id) else 0) == turn_of(selected, id) }
+
+  var turns = Map<PaneId, Int>()
+  for at, pane in selected {
+    invariant every id: PaneId { (turns.get(id) else 0) == turn_of(selected[..at], id) }
+
+    turns[pane] = at + 1
   }
 
-  for id in arrangement.open {
-    if edit panes.get(id) is some(state) { state.status = :open }
-  }
-
-  for at, id in arrangement.selected {
-    if edit panes.get(id) is some(state) { state.selected_at = at + 1 }
-  }
+  turns
 }
