@@ -2,6 +2,8 @@
 //
 // No release may change this. It's how an older one tells a later save from a damaged one.
 
+part proofs/damage
+
 import codec
 import crc
 
@@ -20,6 +22,8 @@ pub fn seal(version: Str, body: Str) -> Text {
 
 // Returns none unless the bytes are one intact save, of any version, and then only line endings.
 pub fn unseal(bytes: [u8]) -> Contents? {
+  claim if result is not none { is_intact(bytes.trim_end_chars(line_endings)) }
+
   line = bytes.trim_end_chars(line_endings)
   if line.size < trailer_size { return none }
   covered = line[..line.size - trailer_size]
@@ -32,7 +36,11 @@ pub fn unseal(bytes: [u8]) -> Contents? {
 
 // A checksum catches any one changed byte for certain, but a cut only by chance. The period catches
 // every cut, and anything that's added.
-fn trailer(covered: [u8]) -> Text { ":{codec.hex(crc.crc32(0, covered).be_bytes())}." }
+fn trailer(covered: [u8]) -> Text {
+  claim result.size == trailer_size and result == trailer_of(covered)
+
+  ":{codec.hex(crc.crc32(0, covered).be_bytes())}."
+}
 
 // Versions count from 1, and may have any number of digits.
 fn is_version(digits: [u8]) -> Bool {

@@ -1,0 +1,82 @@
+// The proofs that damage is always noticed. Each is about a save of any version.
+
+part of envelope
+
+spec fn trailer_of(covered: [u8]) -> [u8] {
+  claim result.size == trailer_size
+  claim every at, byte in result { (byte == '.') == (at == trailer_size - 1) }
+
+  [':'] + codec.hex_of(big_endian_bytes(Int(crc.crc32_of(0, covered)), 4)) + ['.']
+}
+
+// Whether these bytes are one undamaged save, with no line ending after it.
+pub spec fn is_intact(line: [u8]) -> Bool {
+  claim if result {
+    every at, byte in line { (byte == '.') == (at == line.size - 1) }
+  }
+
+  line.size >= trailer_size
+    and not line[..line.size - trailer_size].has('.')
+    and line[line.size - trailer_size..] == trailer_of(line[..line.size - trailer_size])
+}
+
+pub proof fn cut_is_noticed(save: [u8], size: Int) {
+  require is_intact(save), 0 <= size < save.size
+
+  claim unseal(save[..size]) is none
+}
+
+pub proof fn addition_is_noticed(save: [u8], longer: [u8]) {
+  require is_intact(save), save.is_prefix_of(longer)
+
+  claim if any byte in longer[save.size..] { byte != '\r' and byte != '\n' } {
+    unseal(longer) is none
+  }
+}
+
+pub proof fn line_endings_are_ignored(save: [u8], longer: [u8]) {
+  require is_intact(save), save.is_prefix_of(longer)
+  require every byte in longer[save.size..] { byte == '\r' or byte == '\n' }
+
+  claim unseal(longer) == unseal(save)
+
+  prove longer.trim_end_chars(line_endings) == save
+  prove save.trim_end_chars(line_endings) == save
+}
+
+pub proof fn change_is_noticed(save: [u8], at: Int, byte: u8) {
+  require is_intact(save), 0 <= at < save.size, byte != save[at]
+
+  spec changed = save.with_item_at(at, byte)
+
+  claim unseal(changed) is none
+
+  size = save.size - trailer_size
+  if at < size {
+    prove changed.trim_end_chars(line_endings) == changed
+    prove changed[..size] == save[..size].with_item_at(at, byte)
+    prove changed[size..] == save[size..]
+    crc.crc32_shows_change(0, save[..size], at, byte)
+    trailers_differ(changed[..size], save[..size])
+  } else if at < save.size - 1 {
+    prove changed.trim_end_chars(line_endings) == changed
+    prove changed[..size] == save[..size]
+    prove changed[size..][at - size] != save[size..][at - size]
+  } else {
+    prove not changed.has('.')
+  }
+}
+
+proof fn trailers_differ(one: [u8], other: [u8]) {
+  require crc.crc32_of(0, one) != crc.crc32_of(0, other)
+
+  claim trailer_of(one) != trailer_of(other)
+
+  first = big_endian_bytes(Int(crc.crc32_of(0, one)), 4)
+  second = big_endian_bytes(Int(crc.crc32_of(0, other)), 4)
+  prove big_endian(first) != big_endian(second)
+  codec.hex_round_trip(first)
+  codec.hex_round_trip(second)
+  prove trailer_of(one)[1..9] == codec.hex_of(first)
+  prove trailer_of(other)[1..9] == codec.hex_of(second)
+}
