@@ -23,7 +23,7 @@ import ./layout/visible {
 import ./save/arrangement { Arrangement, tabs_of }
 import ./save/body { read_body, version, write_body }
 import ./save/capture { capture }
-import ./save/envelope { seal, unseal }
+import ./save/envelope { is_intact, is_printable, seal, unseal }
 import ./save/rebuild { rebuild_tree, reset_panes }
 
 // Why a request was refused. A refused request changes nothing.
@@ -435,6 +435,8 @@ export fn Layout.frame(self) -> Frame {
 // Returns the arrangement as one line of printable ASCII, with no zero byte after it. Free it with
 // `dock_drop_Text`.
 export fn Layout.save(self) -> Text {
+  claim is_printable(result) and is_intact(result)
+
   seal(version, write_body(capture(@tree, @panes, @maximized)))
 }
 

@@ -14,8 +14,22 @@ const trailer_size = 10
 
 pub data Contents { version: [u8], body: [u8] }
 
+// Whether it's all printable ASCII, with no spaces.
+pub spec fn is_printable(text: [u8]) -> Bool {
+  every byte in text { '!' <= byte <= '~' }
+}
+
 // The body mustn't have a period, since that marks the end.
 pub fn seal(version: Str, body: Str) -> Text {
+  spec is_sealable = is_version(version) and not body.bytes.has('.')
+
+  claim if is_sealable { is_intact(result) }
+  claim if is_sealable {
+    unseal(result) is some(contents) and contents.version == version and contents.body == body
+  }
+
+  claim if is_printable(version) and is_printable(body) { is_printable(result) }
+
   covered = "dock:{version}:{body}"
   covered + trailer(covered)
 }
