@@ -10,11 +10,12 @@ import ./layout/frame {
 }
 import ./layout/geometry { Axis, Extent, Length, Pixels, Rect, max_pixels }
 import ./layout/moves { Drag }
-import ./layout/pane { Pane, PaneId, Panes, find, selected_at }
+import ./layout/pane { Pane, PaneId, Panes, find, selected_at, selections_differ }
 import ./layout/place { has_landed, is_lone_tab, keeps_places }
 import ./layout/sides { draws_places, places_are_drawn }
 import ./layout/tree {
-  DividerId, Drop, Ratios, Tree, docked, places, splits, stays_in_group, with_ratios, without,
+  DividerId, Drop, Ratios, Tree, docked, is_tidy, places, splits, stays_in_group, with_ratios,
+  without,
 }
 import ./layout/visible {
   Node, axis_of, could_fit, leaf_of, minimum_is_needed, open_part, position_of,
@@ -80,6 +81,13 @@ pub type Layout {
 
   // The next selection is later than any so far.
   claim every id: PaneId { 0 <= selected_at(@panes, id) <= @selections }
+
+  // A save relies on these. No group is empty, only a pane that has a place can be maximized or
+  // have been selected, and no two were selected at once.
+  claim is_tidy(@tree)
+  claim if @maximized is some(id) { places(@tree, id) > 0 }
+  claim every id: PaneId { selected_at(@panes, id) == 0 or places(@tree, id) > 0 }
+  claim selections_differ(@panes)
 
   // The rules are kept for the window and the minimums that the host gave.
   claim every method except [resize] { @window == old @window }
@@ -182,7 +190,7 @@ export fn Layout.remove(edit self, pane: PaneId) fails Problem {
 
   _ = @panes.swap_remove(pane) else fail :unknown_pane
   @tree = without(@tree, pane)
-  if @maximized == pane { @restore() }
+  if @maximized == pane { @maximized = none }
 }
 
 // Changes a pane's minimum size.

@@ -31,6 +31,15 @@ pub spec fn minimum_of(panes: Panes, id: PaneId, axis: Axis) -> Int {
 
 pub spec fn selected_at(panes: Panes, id: PaneId) -> Int { panes.get(id)?.selected_at else 0 }
 
+// Whether no two panes were selected at the same time.
+pub spec fn selections_differ(panes: Panes) -> Bool {
+  every one: PaneId, other: PaneId {
+    one == other
+      or selected_at(panes, one) == 0
+      or selected_at(panes, one) != selected_at(panes, other)
+  }
+}
+
 // Whether `length` is enough for each of these tabs.
 pub spec fn has_room(length: Int, axis: Axis, tabs: [PaneId], panes: Panes) -> Bool {
   every tab in tabs { length >= minimum_of(panes, tab, axis) }

@@ -58,6 +58,15 @@ pub spec fn splits(tree: Tree, divider: DividerId) -> Int {
   if split.divider == divider { inside + 1 } else { inside }
 }
 
+// Whether no side of a split is empty.
+pub spec fn is_tidy(tree: Tree) -> Bool {
+  :split(split) = tree else return true
+  split.first is not :group([])
+    and split.second is not :group([])
+    and is_tidy(split.first)
+    and is_tidy(split.second)
+}
+
 pub type Ratios = Map<DividerId, Ratio>
 
 // Returns the same groups and splits, with new ratios for the splits that `ratios` names.
@@ -76,6 +85,7 @@ pub fn Tree.set_ratios(edit self, ratios: Ratios) {
   claim self == with_ratios(old self, ratios)
   claim every id: PaneId { places(self, id) == places(old self, id) }
   claim every id: DividerId { splits(self, id) == splits(old self, id) }
+  claim is_tidy(self) == is_tidy(old self)
 
   :split(split) = edit self else return
   if ratios.get(split.divider) is some(ratio) { split.ratio = ratio }
@@ -90,6 +100,7 @@ pub fn without(tree: Tree, pane: PaneId) -> Tree {
 
   claim keeps_places(result, tree, pane)
   claim every id: DividerId { splits(result, id) <= splits(tree, id) }
+  claim is_tidy(result)
 
   match tree {
     :group(tabs) => :group(other_tabs(tabs, pane))
@@ -132,6 +143,7 @@ pub fn docked(tree: Tree, pane: PaneId, drop: Drop, divider: DividerId) -> Tree 
 
   claim keeps_places(result, tree, pane)
   claim if can_take(tree, drop) { has_landed(result, tree, pane, drop) }
+  claim is_tidy(result)
 
   // It adds no other divider, and adds that one at most once for each place that the target has.
   claim every id: DividerId { id == divider or splits(result, id) <= splits(tree, id) }

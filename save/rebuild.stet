@@ -1,7 +1,7 @@
 // Makes a layout's parts from a valid arrangement, for just the panes that the layout has.
 
 import /layout/pane { PaneId, Panes }
-import /layout/tree { DividerId, Split, Tree, join, places, splits }
+import /layout/tree { DividerId, Split, Tree, is_tidy, join, places, splits }
 import ./arrangement { Arrangement, Step, are_sound, tabs_of, times_placed, trees_after, turn_of }
 
 // A pane that's missing is left out as its group is made, so no tree here gets deeper than the
@@ -13,6 +13,7 @@ pub fn rebuild_tree(steps: [Step], panes: Panes, edit next_divider: DividerId) -
     places(result, id) == if panes.has(id) { times_placed(steps, id) } else { 0 }
   }
 
+  claim is_tidy(result)
   claim next_divider >= old next_divider
   claim every id: DividerId {
     splits(result, id) <= if old next_divider <= id < next_divider { 1 } else { 0 }
@@ -21,6 +22,7 @@ pub fn rebuild_tree(steps: [Step], panes: Panes, edit next_divider: DividerId) -
   var trees = List<Tree>()
   for at, step in steps {
     invariant trees.size == trees_after(steps[..at]) and next_divider >= old next_divider
+    invariant every tree in trees { is_tidy(tree) }
     invariant every id: PaneId {
       trees.sum(tree => places(tree, id))
         == if panes.has(id) { times_placed(steps[..at], id) } else { 0 }
