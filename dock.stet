@@ -21,10 +21,11 @@ import ./layout/visible {
   Node, axis_of, could_fit, leaf_of, minimum_is_needed, open_part, position_of,
   ratios_reach_the_screen,
 }
-import ./save/arrangement { Arrangement, tabs_of }
+import ./save/arrangement { Arrangement, tabs_of, times_placed, turn_of }
 import ./save/body { read_body, version, write_body }
 import ./save/capture { capture }
 import ./save/envelope { is_intact, is_printable, seal, unseal }
+import ./save/outline { outline, outline_from, with_only }
 import ./save/rebuild { rebuild_tree, reset_panes }
 
 // Why a request was refused. A refused request changes nothing.
@@ -444,6 +445,7 @@ export fn Layout.frame(self) -> Frame {
 // `dock_drop_Text`.
 export fn Layout.save(self) -> Text {
   claim is_printable(result) and is_intact(result)
+  claim read_save(result) == capture(@tree, @panes, @maximized)
 
   seal(version, write_body(capture(@tree, @panes, @maximized)))
 }
@@ -459,9 +461,19 @@ export fn Layout.load(edit self, save: [u8]) fails Problem {
     every id: DividerId { id >= old @next_divider or splits(@tree, id) == 0 }
   }
 
+  claim fails == (read_save(save) fails _)
+  claim if read_save(save) returns arrangement { @has_loaded(arrangement) }
+
   arrangement = read_save(save)
-  @tree = rebuild_tree(arrangement.steps, @panes, edit @next_divider)
   reset_panes(edit @panes, arrangement)
+  @tree = rebuild_tree(arrangement.steps, @panes, edit @next_divider)
+  prove every id: PaneId {
+    places(@tree, id)
+      == if @panes.get(id) is some(state) and state.status is not :never_opened { 1 } else { 0 }
+  } by {
+    prove arrangement.open.count_of(id) <= times_placed(arrangement.steps, id) <= 1
+  }
+
   @selections = arrangement.selected.size
   @maximized = if arrangement.maximized is some(pane) and @panes.has(pane) { pane } else { none }
 }
@@ -484,6 +496,52 @@ pub spec fn Layout.was_never_opened(self, pane: PaneId) -> Bool {
 // A tab that's hidden behind a maximized pane counts as open.
 pub spec fn Layout.is_only_open_tab(self, pane: PaneId) -> Bool {
   @is_open(pane) and is_lone_tab(@tree, pane, @panes)
+}
+
+spec fn Layout.has_loaded(self, arrangement: Arrangement) -> Bool {
+  outline(@tree) == outline_from(arrangement.steps, @panes)
+    and (every id, state in @panes {
+      state.status == arrangement.status_of(id)
+        and state.selected_at == turn_of(arrangement.selected, id)
+    })
+    and @maximized == if arrangement.maximized is some(id) and @panes.has(id) { id } else { none }
+}
+
+// Whether it has the arrangement of `saved`, as far as it has the same panes.
+pub spec fn Layout.is_arranged_as(self, saved: Layout) -> Bool {
+  @has_tree_of(saved)
+    and (every id, state in @panes {
+      state.status == (saved.panes.get(id)?.status else :never_opened)
+    })
+    and @has_selections_of(saved)
+    and @maximized == if saved.maximized is some(id) and @panes.has(id) { id } else { none }
+}
+
+pub spec fn Layout.has_tree_of(self, saved: Layout) -> Bool {
+  outline(@tree) == outline(with_only(saved.tree, @panes))
+}
+
+// Whether the same panes have been selected, in the same order.
+pub spec fn Layout.has_selections_of(self, saved: Layout) -> Bool {
+  every one: PaneId, other: PaneId {
+    if @panes.has(one) and @panes.has(other) {
+      (selected_at(@panes, one) == 0) == (selected_at(saved.panes, one) == 0)
+        and (selected_at(@panes, one) < selected_at(@panes, other))
+          == (selected_at(saved.panes, one) < selected_at(saved.panes, other))
+    }
+  }
+}
+
+// Whether it has the same window, thickness, panes and minimums.
+pub spec fn Layout.has_setup_of(self, other: Layout) -> Bool {
+  @window == other.window
+    and @divider_thickness == other.divider_thickness
+    and every id: PaneId { @pane_minimum(id) == other.pane_minimum(id) }
+}
+
+// Whether it has the same groups, splits and proportions, whatever the dividers' ids.
+pub spec fn Layout.has_outline_of(self, other: Layout) -> Bool {
+  outline(@tree) == outline(other.tree)
 }
 
 spec fn is_size(size: Int) -> Bool { 0 <= size <= max_pixels }

@@ -75,3 +75,21 @@ pub fn preview_matches_drop(before: Layout, pane: PaneId, drop: Drop) -> Bool {
   preview = before.preview(pane, drop) catch _ { return false }
   preview.frame == layout.frame()
 }
+
+// **A save brings my layout back,** in any other layout, for the panes that the two have in common.
+// With the same window, thickness, panes and minimums, only the dividers' ids may differ.
+pub fn loading_undoes_saving(saved: Layout, before: Layout) -> ProofOnly<Bool> fails Problem {
+  claim succeeds and result
+
+  var layout = copy before
+  layout.load(saved.save())
+  prove layout.has_setup_of(before)
+  prove layout.has_selections_of(saved)
+  prove layout.has_tree_of(saved)
+  prove layout.is_arranged_as(saved)
+  proof_only(
+    layout.is_arranged_as(saved)
+      and layout.has_setup_of(before)
+      and (not before.has_setup_of(saved) or layout.has_outline_of(saved))
+  )
+}

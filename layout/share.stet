@@ -1,5 +1,7 @@
 // Shares out a length between the two sides of a split.
 
+part proofs/lowest_terms
+
 import ./geometry { Length, Pixels }
 
 // How the user wants a split divided. Resizing the window leaves it alone, so a window that's
@@ -8,7 +10,12 @@ pub data Ratio { first: Pixels, second: Pixels } where first + second > 0
 
 // Returns the same proportions in their lowest terms.
 pub fn Ratio.reduced(self) -> Ratio {
+  claim result.first * @second == result.second * @first
+  claim result.is_reduced()
+  claim if @is_reduced() { result == self }
+
   divisor = @first.gcd(@second)
+  proof quotients_are_coprime(@first, @second)
   Ratio { first: @first / divisor, second: @second / divisor }
 }
 

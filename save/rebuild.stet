@@ -3,6 +3,7 @@
 import /layout/pane { PaneId, Panes }
 import /layout/tree { DividerId, Split, Tree, is_tidy, join, places, splits }
 import ./arrangement { Arrangement, Step, are_sound, tabs_of, times_placed, trees_after, turn_of }
+import ./outline { outline, outline_from, outlines_after }
 
 // A pane that's missing is left out as its group is made, so no tree here gets deeper than the
 // layout's own panes allow, however deep the save is.
@@ -14,6 +15,7 @@ pub fn rebuild_tree(steps: [Step], panes: Panes, edit next_divider: DividerId) -
   }
 
   claim is_tidy(result)
+  claim outline(result) == outline_from(steps, panes)
   claim next_divider >= old next_divider
   claim every id: DividerId {
     splits(result, id) <= if old next_divider <= id < next_divider { 1 } else { 0 }
@@ -22,6 +24,7 @@ pub fn rebuild_tree(steps: [Step], panes: Panes, edit next_divider: DividerId) -
   var trees = List<Tree>()
   for at, step in steps {
     invariant trees.size == trees_after(steps[..at]) and next_divider >= old next_divider
+    invariant trees.map(outline) == outlines_after(steps[..at], panes)
     invariant every tree in trees { is_tidy(tree) }
     invariant every id: PaneId {
       trees.sum(tree => places(tree, id))
