@@ -461,7 +461,11 @@ export fn Layout.load(edit self, save: [u8]) fails Problem {
     every id: DividerId { id >= old @next_divider or splits(@tree, id) == 0 }
   }
 
-  claim fails == (read_save(save) fails _)
+  // No bytes abort the host. The exception is for the count of dividers, which has 63 bits.
+  claim never panics except [rebuild_tree]
+  claim terminates
+
+  claim if read_save(save) fails problem { fails problem } else { succeeds }
   claim if read_save(save) returns arrangement { @has_loaded(arrangement) }
 
   arrangement = read_save(save)
@@ -481,9 +485,29 @@ export fn Layout.load(edit self, save: [u8]) fails Problem {
 // Returns the panes that a save places, in ascending order of id, or refuses as `load` would. Free
 // them with `dock_drop_SavedPaneList`.
 export fn saved_panes(save: [u8]) -> List<SavedPane> fails Problem {
+  claim never panics
+  claim terminates
+  claim if read_save(save) fails problem { fails problem } else { succeeds }
+  claim if succeeds {
+    every at in 1..result.size { result[at - 1].id < result[at].id }
+  }
+
+  claim if succeeds and read_save(save) returns arrangement {
+    every entry: SavedPane {
+      result.has(entry)
+        == (arrangement.status_of(entry.id) == if entry.is_open { :open } else { :closed })
+    }
+  }
+
   arrangement = read_save(save)
   open = Set.of(arrangement.open)
-  tabs_of(arrangement.steps).sorted().map(id => SavedPane { id, is_open: open.has(id) })
+  ids = tabs_of(arrangement.steps).sorted()
+  listed = ids.map(id => SavedPane { id, is_open: open.has(id) })
+  prove every id: PaneId { ids.has(id) == (times_placed(arrangement.steps, id) > 0) }
+  prove every id: PaneId { not open.has(id) or ids.has(id) }
+  prove every at, id in ids { listed[at] == SavedPane { id, is_open: open.has(id) } }
+  prove every id in ids { listed.has(SavedPane { id, is_open: open.has(id) }) }
+  listed
 }
 
 // A pane that was never added isn't open.
@@ -505,6 +529,13 @@ spec fn Layout.has_loaded(self, arrangement: Arrangement) -> Bool {
         and state.selected_at == turn_of(arrangement.selected, id)
     })
     and @maximized == if arrangement.maximized is some(id) and @panes.has(id) { id } else { none }
+}
+
+// Whether these are just the panes that have a place, each with whether it's open.
+pub spec fn Layout.is_listed_as(self, listed: [SavedPane]) -> Bool {
+  every entry: SavedPane {
+    listed.has(entry) == (places(@tree, entry.id) > 0 and entry.is_open == @is_open(entry.id))
+  }
 }
 
 // Whether it has the arrangement of `saved`, as far as it has the same panes.
@@ -610,6 +641,8 @@ fn Layout.check_open(self, pane: PaneId) fails Problem {
 
 fn read_save(save: [u8]) -> Arrangement fails Problem {
   claim if succeeds { result.is_possible() }
+  claim if unseal(save) is none { fails :damaged_save }
+  claim (fails :later_version) == (unseal(save) is some(contents) and contents.version != "1".bytes)
 
   contents = unseal(save) else fail :damaged_save
   if contents.version != version.bytes { fail :later_version }

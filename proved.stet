@@ -1,9 +1,10 @@
 // Rules that span several of a host's calls. Each function makes those calls, and is proved to
 // return true for every layout.
 
-import ./dock { Layout, Problem }
+import ./dock { Layout, Problem, saved_panes }
 import ./layout/pane { PaneId }
 import ./layout/tree { Beside, Drop, Side }
+import ./save/envelope { addition_is_noticed, change_is_noticed, cut_is_noticed }
 
 // **Closing is safe.** All of the layout is as it was, and not just what's on screen.
 pub fn reopening_undoes_closing(before: Layout, pane: PaneId) -> ProofOnly<Bool> fails Problem {
@@ -92,4 +93,29 @@ pub fn loading_undoes_saving(saved: Layout, before: Layout) -> ProofOnly<Bool> f
       and layout.has_setup_of(before)
       and (not before.has_setup_of(saved) or layout.has_outline_of(saved))
   )
+}
+
+// A listing has the panes that had a place when the layout was saved.
+pub fn listing_matches_layout(saved: Layout) -> ProofOnly<Bool> fails Problem {
+  claim succeeds and result
+
+  listed = saved_panes(saved.save())
+  proof_only(saved.is_listed_as(listed))
+}
+
+// A save that's cut short, has one byte changed or has more than line endings after it is refused.
+// `load` refuses whatever the listing does, with the same problem.
+pub proof fn damage_is_refused(saved: Layout, bytes: [u8], at: Int, byte: u8) {
+  spec save = saved.save().bytes
+  spec is_cut = bytes.is_prefix_of(save) and bytes.size < save.size
+  spec is_changed =
+    0 <= at < save.size and byte != save[at] and bytes == save.with_item_at(at, byte)
+  spec is_extended = save.is_prefix_of(bytes)
+    and any extra in bytes[save.size..] { extra != '\r' and extra != '\n' }
+
+  claim if is_cut or is_changed or is_extended { saved_panes(bytes) fails :damaged_save }
+
+  if is_cut { cut_is_noticed(save, bytes.size) }
+  if is_changed { change_is_noticed(save, at, byte) }
+  if is_extended { addition_is_noticed(save, bytes) }
 }

@@ -39,8 +39,8 @@ pub fn rebuild_tree(steps: [Step], panes: Panes, edit next_divider: DividerId) -
     match step {
       :group(tabs) => trees.push(:group(tabs.filter(tab => panes.has(tab))))
       :split(cut) => {
-        second = trees.pop() else panic("a split comes after its sides")
-        first = trees.pop() else panic("a split comes after its sides")
+        second = trees.remove(trees.size - 1)
+        first = trees.remove(trees.size - 1)
         trees.push(join(Split {
           divider: next_divider,
           axis: cut.axis,

@@ -24,3 +24,33 @@ proof fn divides_in_turn(number: Int, one: Int, other: Int) {
 
   prove number == (number / one / other) * (one * other)
 }
+
+// So saving a ratio in its lowest terms moves no divider, in any window.
+pub proof fn lowest_terms_divide_alike(
+  length: Pixels,
+  thickness: Pixels,
+  ratio: Ratio,
+  minimums: (Length, Length),
+) {
+  claim divide(length, thickness, ratio.reduced(), minimums)
+    == divide(length, thickness, ratio, minimums)
+
+  lowest = ratio.reduced()
+  room = length - min(thickness, length)
+  divisor = ratio.first.gcd(ratio.second)
+  prove ratio.first == lowest.first * divisor and ratio.second == lowest.second * divisor
+  factor_cancels(room * lowest.first, lowest.first + lowest.second, divisor)
+  prove room * ratio.first == room * lowest.first * divisor
+  prove ratio.first + ratio.second == (lowest.first + lowest.second) * divisor
+  prove portion(room, lowest.first, lowest.second) == portion(room, ratio.first, ratio.second)
+}
+
+proof fn factor_cancels(dividend: Int, divisor: Int, factor: Int) {
+  require dividend >= 0, divisor > 0, factor > 0
+
+  claim (dividend * factor) / (divisor * factor) == dividend / divisor
+
+  prove dividend * factor
+    == (dividend / divisor) * (divisor * factor) + (dividend % divisor) * factor
+  prove 0 <= (dividend % divisor) * factor < divisor * factor
+}
