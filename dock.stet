@@ -10,7 +10,7 @@ import ./layout/frame {
 }
 import ./layout/geometry { Axis, Extent, Length, Pixels, Rect, max_pixels }
 import ./layout/moves { Drag }
-import ./layout/pane { Pane, PaneId, Panes, find, selected_at, selections_differ }
+import ./layout/pane { Pane, PaneId, Panes, Status, find, selected_at, selections_differ }
 import ./layout/place { has_landed, is_lone_tab, keeps_places }
 import ./layout/sides { draws_places, places_are_drawn }
 import ./layout/tree {
@@ -445,9 +445,16 @@ export fn Layout.frame(self) -> Frame {
 // `dock_drop_Text`.
 export fn Layout.save(self) -> Text {
   claim is_printable(result) and is_intact(result)
-  claim read_save(result) == capture(@tree, @panes, @maximized)
+  claim read_save(result) returns saved and @is_saved_as(saved)
 
-  seal(version, write_body(capture(@tree, @panes, @maximized)))
+  arrangement = capture(@tree, @panes, @maximized)
+  prove every id: PaneId { arrangement.status_of(id) == @status_of(id) }
+  prove every id: PaneId {
+    arrangement.selected.has(id) == (selected_at(@panes, id) > 0)
+  }
+
+  prove @is_saved_as(arrangement)
+  seal(version, write_body(arrangement))
 }
 
 // Replaces the whole arrangement with a save's, and keeps the window, the panes and their minimums.
@@ -522,6 +529,26 @@ pub spec fn Layout.is_only_open_tab(self, pane: PaneId) -> Bool {
   @is_open(pane) and is_lone_tab(@tree, pane, @panes)
 }
 
+// A pane that was never added counts as never opened.
+spec fn Layout.status_of(self, id: PaneId) -> Status { @panes.get(id)?.status else :never_opened }
+
+// Whether an arrangement has all that a save of this layout has to.
+spec fn Layout.is_saved_as(self, arrangement: Arrangement) -> Bool {
+  (every kept: Panes {
+    outline_from(arrangement.steps, kept) == outline(with_only(@tree, kept))
+  })
+    and (every id: PaneId { arrangement.status_of(id) == @status_of(id) })
+    and (every id: PaneId {
+      (turn_of(arrangement.selected, id) == 0) == (selected_at(@panes, id) == 0)
+    })
+    and (every one: PaneId, other: PaneId {
+      (turn_of(arrangement.selected, one) < turn_of(arrangement.selected, other))
+        == (selected_at(@panes, one) < selected_at(@panes, other))
+    })
+    and arrangement.maximized == @maximized
+}
+
+// Whether the layout is what an arrangement gives for its panes.
 spec fn Layout.has_loaded(self, arrangement: Arrangement) -> Bool {
   outline(@tree) == outline_from(arrangement.steps, @panes)
     and (every id, state in @panes {
@@ -540,16 +567,10 @@ pub spec fn Layout.is_listed_as(self, listed: [SavedPane]) -> Bool {
 
 // Whether it has the arrangement of `saved`, as far as it has the same panes.
 pub spec fn Layout.is_arranged_as(self, saved: Layout) -> Bool {
-  @has_tree_of(saved)
-    and (every id, state in @panes {
-      state.status == (saved.panes.get(id)?.status else :never_opened)
-    })
+  outline(@tree) == outline(with_only(saved.tree, @panes))
+    and (every id, state in @panes { state.status == saved.status_of(id) })
     and @has_selections_of(saved)
     and @maximized == if saved.maximized is some(id) and @panes.has(id) { id } else { none }
-}
-
-pub spec fn Layout.has_tree_of(self, saved: Layout) -> Bool {
-  outline(@tree) == outline(with_only(saved.tree, @panes))
 }
 
 // Whether the same panes have been selected, in the same order.

@@ -86,7 +86,6 @@ pub fn loading_undoes_saving(saved: Layout, before: Layout) -> ProofOnly<Bool> f
   layout.load(saved.save())
   prove layout.has_setup_of(before)
   prove layout.has_selections_of(saved)
-  prove layout.has_tree_of(saved)
   prove layout.is_arranged_as(saved)
   proof_only(
     layout.is_arranged_as(saved)
@@ -105,17 +104,21 @@ pub fn listing_matches_layout(saved: Layout) -> ProofOnly<Bool> fails Problem {
 
 // A save that's cut short, has one byte changed or has more than line endings after it is refused.
 // `load` refuses whatever the listing does, with the same problem.
-pub proof fn damage_is_refused(saved: Layout, bytes: [u8], at: Int, byte: u8) {
-  spec save = saved.save().bytes
+pub fn damage_is_refused(saved: Layout, bytes: [u8], at: Int, byte: u8) -> ProofOnly<Bool> {
+  claim result
+
+  text = saved.save()
+  var is_refused = false
+  _ = saved_panes(bytes) catch problem { is_refused = problem is :damaged_save }
+
+  spec save = text.bytes
   spec is_cut = bytes.is_prefix_of(save) and bytes.size < save.size
   spec is_changed =
     0 <= at < save.size and byte != save[at] and bytes == save.with_item_at(at, byte)
   spec is_extended = save.is_prefix_of(bytes)
     and any extra in bytes[save.size..] { extra != '\r' and extra != '\n' }
-
-  claim if is_cut or is_changed or is_extended { saved_panes(bytes) fails :damaged_save }
-
-  if is_cut { cut_is_noticed(save, bytes.size) }
-  if is_changed { change_is_noticed(save, at, byte) }
-  if is_extended { addition_is_noticed(save, bytes) }
+  proof if is_cut { cut_is_noticed(save, bytes.size) }
+  proof if is_changed { change_is_noticed(save, at, byte) }
+  proof if is_extended { addition_is_noticed(save, bytes) }
+  proof_only(is_refused or not (is_cut or is_changed or is_extended))
 }
