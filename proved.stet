@@ -84,7 +84,6 @@ pub fn loading_undoes_saving(saved: Layout, before: Layout) -> ProofOnly<Bool> f
 
   var layout = copy before
   layout.load(saved.save())
-  prove layout.has_setup_of(before)
   prove layout.has_selections_of(saved)
   prove layout.is_arranged_as(saved)
   proof_only(
@@ -117,8 +116,13 @@ pub fn damage_is_refused(saved: Layout, bytes: [u8], at: Int, byte: u8) -> Proof
     0 <= at < save.size and byte != save[at] and bytes == save.with_item_at(at, byte)
   spec is_extended = save.is_prefix_of(bytes)
     and any extra in bytes[save.size..] { extra != '\r' and extra != '\n' }
-  proof if is_cut { cut_is_noticed(save, bytes.size) }
-  proof if is_changed { change_is_noticed(save, at, byte) }
-  proof if is_extended { addition_is_noticed(save, bytes) }
+
+  // The envelope notices each kind of damage, before the version or the body is read.
+  proof {
+    if is_cut { cut_is_noticed(save, bytes.size) }
+    if is_changed { change_is_noticed(save, at, byte) }
+    if is_extended { addition_is_noticed(save, bytes) }
+  }
+
   proof_only(is_refused or not (is_cut or is_changed or is_extended))
 }

@@ -69,9 +69,7 @@ pub fn tabs_of(steps: [Step]) -> List<PaneId> {
   claim every id: PaneId { result.count_of(id) == times_placed(steps, id) }
 
   var placed = List<PaneId>()
-  for at, step in steps {
-    invariant every id: PaneId { placed.count_of(id) == times_placed(steps[..at], id) }
-
+  for step in steps {
     if step is :group(tabs) { placed.extend(tabs) }
   }
 

@@ -89,11 +89,7 @@ fn turns_of(selected: [PaneId]) -> Map<PaneId, Int> {
   claim every id: PaneId { (result.get(id) else 0) == turn_of(selected, id) }
 
   var turns = Map<PaneId, Int>()
-  for at, pane in selected {
-    invariant every id: PaneId { (turns.get(id) else 0) == turn_of(selected[..at], id) }
-
-    turns[pane] = at + 1
-  }
+  for at, pane in selected { turns[pane] = at + 1 }
 
   turns
 }

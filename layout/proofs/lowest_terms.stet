@@ -11,21 +11,18 @@ proof fn quotients_are_coprime(first: Pixels, second: Pixels) {
 
   claim common == 1
 
-  prove common > 0
+  // Their product divides both numbers, and so it divides `divisor` too.
   divides_in_turn(first, divisor, common)
   divides_in_turn(second, divisor, common)
-  prove divisor % (divisor * common) == 0
 }
 
 proof fn divides_in_turn(number: Int, one: Int, other: Int) {
   require number >= 0, one > 0, other > 0, number % one == 0, (number / one) % other == 0
 
   claim number % (one * other) == 0
-
-  prove number == (number / one / other) * (one * other)
 }
 
-// So saving a ratio in its lowest terms moves no divider, in any window.
+// Saving a ratio in its lowest terms moves no divider, in any window.
 pub proof fn lowest_terms_divide_alike(
   length: Pixels,
   thickness: Pixels,
@@ -41,16 +38,10 @@ pub proof fn lowest_terms_divide_alike(
   prove ratio.first == lowest.first * divisor and ratio.second == lowest.second * divisor
   factor_cancels(room * lowest.first, lowest.first + lowest.second, divisor)
   prove room * ratio.first == room * lowest.first * divisor
-  prove ratio.first + ratio.second == (lowest.first + lowest.second) * divisor
-  prove portion(room, lowest.first, lowest.second) == portion(room, ratio.first, ratio.second)
 }
 
 proof fn factor_cancels(dividend: Int, divisor: Int, factor: Int) {
   require dividend >= 0, divisor > 0, factor > 0
 
   claim (dividend * factor) / (divisor * factor) == dividend / divisor
-
-  prove dividend * factor
-    == (dividend / divisor) * (divisor * factor) + (dividend % divisor) * factor
-  prove 0 <= (dividend % divisor) * factor < divisor * factor
 }

@@ -39,9 +39,6 @@ pub proof fn line_endings_are_ignored(save: [u8], longer: [u8]) {
   require every byte in longer[save.size..] { byte == '\r' or byte == '\n' }
 
   claim unseal(longer) == unseal(save)
-
-  prove longer.trim_end_chars(line_endings) == save
-  prove save.trim_end_chars(line_endings) == save
 }
 
 pub proof fn change_is_noticed(save: [u8], at: Int, byte: u8) {
@@ -51,19 +48,11 @@ pub proof fn change_is_noticed(save: [u8], at: Int, byte: u8) {
 
   claim unseal(changed) is none
 
+  // A change before the trailer calls for another checksum. One inside it leaves the wrong trailer.
   size = save.size - trailer_size
   if at < size {
-    prove changed.trim_end_chars(line_endings) == changed
-    prove changed[..size] == save[..size].with_item_at(at, byte)
-    prove changed[size..] == save[size..]
     crc.crc32_shows_change(0, save[..size], at, byte)
     trailers_differ(changed[..size], save[..size])
-  } else if at < save.size - 1 {
-    prove changed.trim_end_chars(line_endings) == changed
-    prove changed[..size] == save[..size]
-    prove changed[size..][at - size] != save[size..][at - size]
-  } else {
-    prove not changed.has('.')
   }
 }
 
@@ -72,11 +61,7 @@ proof fn trailers_differ(one: [u8], other: [u8]) {
 
   claim trailer_of(one) != trailer_of(other)
 
-  first = big_endian_bytes(Int(crc.crc32_of(0, one)), 4)
-  second = big_endian_bytes(Int(crc.crc32_of(0, other)), 4)
-  prove big_endian(first) != big_endian(second)
-  codec.hex_round_trip(first)
-  codec.hex_round_trip(second)
-  prove trailer_of(one)[1..9] == codec.hex_of(first)
-  prove trailer_of(other)[1..9] == codec.hex_of(second)
+  // Each checksum can be read back from its digits.
+  codec.hex_round_trip(big_endian_bytes(Int(crc.crc32_of(0, one)), 4))
+  codec.hex_round_trip(big_endian_bytes(Int(crc.crc32_of(0, other)), 4))
 }

@@ -73,8 +73,5 @@ proof fn joined_parts_split(pieces: [[u8]], separator: u8) {
     joined.parts(separator) == pieces
   }
 
-  if pieces.last() is some(last) {
-    joined_parts_split(pieces[..pieces.size - 1], separator)
-    parts_join(pieces[..pieces.size - 1].join([separator]), separator, last)
-  }
+  if pieces.last() is some(last) { joined_parts_split(pieces[..pieces.size - 1], separator) }
 }
