@@ -52,8 +52,9 @@ The owner has decided the first six.
   one that's dropped at the window's edge takes a quarter of the window, as far as the minimums allow.
 - When a group's last pane closes or leaves, its space goes to the other side of its split.
 - A closed pane keeps its place however many panes are closed, and even if its neighbors move away.
-- A pane has no place until it's first docked or reopened, so when it was added makes no difference,
-  and nor do other panes that were never opened. One that's removed and added again starts afresh.
+- A pane has no place until it's first docked, reopened or loaded, so when it was added makes no
+  difference, and nor do other panes that were never opened. One that's removed and added again starts
+  afresh.
 - A group shows the open tab that was selected or docked most recently. Reopening doesn't select.
 - Closing a closed pane, or reopening an open one, does nothing and isn't refused.
 - A divider that was pushed stays there when the dragged one goes back.
@@ -63,7 +64,7 @@ The owner has decided the first six.
 - A maximized pane is shown without the other tabs of its group. Docking any pane, selecting another
   or removing that one ends the maximize, and reopening another doesn't.
 - Closing a maximized pane shows the others. It reopens maximized, unless the user has docked,
-  selected, dragged, maximized or restored since.
+  selected, dragged, maximized, restored or loaded since.
 - A save has each pane's place, each split's exact proportions, which panes are open, the order in
   which they were selected, and any maximize, even of a closed pane. The window, the dividers'
   thickness and ids, the minimums and panes that were never opened make no difference to its text.

@@ -179,6 +179,7 @@ int main(void) {
   intact one of a later version with `dock_Problem_later_version`.
 - Their time and memory follow the save's length, and neither recurses, however deep the save is. Later
   requests, `save` included, need stack for the depth of the panes that you've added, as above.
+  A save of 1,000 panes has about 17 KB, and takes a millisecond or so to write or load.
 
 ### The format
 ```text
@@ -231,21 +232,36 @@ For every layout, and every window size:
   that's hidden behind a maximized pane counts as open.
 - Any other drop puts its pane on the side or at the tab that was asked for. A new split gives it a
   half beside a group, or a quarter at the window's edge.
-- A pane keeps its place, open or closed, until it's docked again or removed. Any two such panes stay
-  in the same order as tabs, or on the same sides of the same split. Only a drag changes that split's
-  proportions, so shrinking the window and growing it again changes nothing.
+- A pane keeps its place, open or closed, until it's docked again or removed, or a save is loaded. Any
+  two such panes stay in the same order as tabs, or on the same sides of the same split. Only a drag
+  changes that split's proportions, so shrinking the window and growing it again changes nothing.
 - Closing an open pane and reopening it at once restores the whole layout. Restoring after a maximize
   also leaves the panes as they were.
-- Reopening a pane that hasn't been open since it was added, and then restoring and selecting it,
-  gives the same layout as a drop at the right edge.
+- Reopening a pane that has no place yet, and then restoring and selecting it, gives
+  the same layout as a drop at the right edge.
 - Docking, dragging, restoring, selecting another pane or removing that one ends a maximize. No other
-  request does, apart from another `maximize`, though it has no effect while its pane is closed.
+  request does, apart from `load` or another `maximize`, though it has no effect while its pane is closed.
 - A preview has the frame that the drop gives, and is refused just when the drop is. Its `fits` says
   whether the window is at least that frame's `minimum`.
-- A request is refused just when a size is out of range, the pane to add exists already, or what it
-  names is unknown, isn't open when it has to be, or is a divider that's off screen. A refused request
-  changes nothing.
+- A request other than a load is refused just when a size is out of range, the pane to add exists
+  already, or what it names is unknown, isn't open when it has to be, or is a divider that's off screen.
+  A refused request changes nothing.
 - No index or sum goes out of range, apart from counts such as the number of requests so far.
+
+For every save, and any bytes at all:
+- A save is printable ASCII with no spaces, and every layout accepts it.
+- Loading it gives the saved groups, tabs, splits, proportions, open panes, order of selections and
+  maximize, for the panes that the layout has. A split that's left with an empty side is dropped, and a
+  pane that the save lacks counts as never opened. The window, thickness, panes and minimums are kept.
+  Proportions come back in their lowest terms, which divide any length at the same pixel.
+- Any bytes are either refused, and nothing changes, or give a layout for which all of the above holds,
+  and whose dividers all have new ids.
+- Loading and listing always end, never run out of stack by recursing, and never panic, unless the
+  count of dividers passes 2^63.
+- A save that's cut short, has any one byte changed, or has anything but line endings after it is
+  refused as damaged.
+- Listing refuses just what loading does, with the same problem. It gives the panes that had a place, in
+  ascending order of id, and whether each was open.
 
 **The header calls some of these "not proved", but they are.** It says that of each `every method`
 claim on `Layout`, and those say what the other requests leave alone. `stet prove` and `stet release`
@@ -258,6 +274,7 @@ prove each one for every method that it covers, and fail if a method breaks it.
 - The claims are about calls that return. Three assumptions are checked at run time, and abort the
   process if they fail: every pane in the tree has been added, a pane is on screen once it's docked,
   and the minimums add up to less than 2^63. Running out of stack or memory isn't ruled out.
+- A loaded layout is proved to hold what the saved one did, and not to answer each later request alike.
 - They're about the Stet source, and not the machine code or the C that passes values to it.
 
 ## What's only tested
@@ -268,12 +285,18 @@ and the fixed tests cover:
 - Which side gets an odd pixel, and how a window that's too small is shared out.
 - That a drag keeps a split's proportions if they still put its divider in the right place.
 - That selecting a pane moves no rectangle.
-- Which `dock_Problem` a refusal gives.
+- Which `dock_Problem` any other refusal gives, and that a later version has its own.
+- That a loaded layout answers later requests as the saved one does, and that a pane which is left out
+  is as if it had been removed.
+- That the window, thickness, dividers' ids, minimums and unopened panes make no difference to a save,
+  and that saving straight after a load gives the same text.
+- That the format is the one above, that line endings are ignored, and that old saves still load.
 
 test/hosts.sh tests the calls from C, and the depths that fit in 128 KiB and 1 MiB of stack. It runs
 hosts/c/stops.c, which shows the aborts, and each row of the table on `dock_TRY` for both invalid drops
 and deep layouts. That a `dock` with no heap loses its layout is the rule in dock_rt.h, which no test
-can show, since it would have to use that layout.
+can show, since it would have to use that layout. hosts/c/saves.c lists and loads saves that are 200,000
+splits deep in 256 KiB of stack. That their time and memory follow their length was measured by hand.
 
 ## Where things are
 | File | What it has |
@@ -285,9 +308,10 @@ can show, since it would have to use that layout.
 | layout/drag.stet | Dragging and pushing dividers |
 | layout/place.stet, layout/sides.stet | What the claims mean by keeping a place, and by being drawn in it |
 | layout/moves.stet | What they mean by the best drag |
-| layout/proofs/ | The proof that a drag is the best one |
+| layout/proofs/ | The proofs that a drag is the best one, and about a ratio's lowest terms |
 | save/envelope.stet, save/body.stet | A save's text: its version and checksum, and what's between them |
 | save/arrangement.stet | What a save holds, and which saves are possible |
 | save/capture.stet, save/rebuild.stet | From a layout to an arrangement, and back |
+| save/outline.stet, save/proofs/ | What the claims mean by the same tree, and the proofs about the text |
 | proved.stet | The rules that span several calls |
 | tests/, hosts/c/ | Random sessions and their models, and the demo and tests in C |

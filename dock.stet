@@ -109,7 +109,7 @@ pub type Layout {
     every id: PaneId { @is_open(id) == (old self).is_open(id) }
   }
 
-  // A pane counts as never opened from when it's added until it first opens, whatever else happens.
+  // A pane counts as never opened from when it's added until it first opens, apart from a load.
   claim every method except [add, remove, load] {
     every id: PaneId {
       @was_never_opened(id) == ((old self).was_never_opened(id) and not @is_open(id))

@@ -5,7 +5,7 @@ import ./geometry { Axis, Extent }
 // The host chooses these, and any number will do.
 pub type PaneId = Int
 
-// A pane is `closed` only if it has been open since it was added.
+// A pane is `closed` only if it has a place, from having been open or from a save.
 pub type Status = never_opened | open | closed
 
 pub data Pane {
