@@ -1,7 +1,13 @@
 # Notes
 
 ## Open questions about the spec
-None.
+**Should a hidden pane be shown if it's closed and reopened at once?** The ticket "Show a pane when
+it's reopened" says that reopening selects, but SPEC.md and rule 3 promise the same layout back, and the
+ticket doesn't name them. So rule 3 wins there: a background tab, or a pane behind a maximized one, goes
+back out of sight, however long the user took. A host that calls `select` after `reopen` always shows it.
+
+Rule 10 carries that over to a save that's made straight after the close. So such a save names the pane,
+which takes version 2 of the format. If rule 3 may give way, there's no need to write version 2.
 
 ## Rules that must always hold
 1. **No gaps and no overlaps.** While a pane is open, each pixel of the window belongs to exactly one
@@ -27,6 +33,9 @@ None.
     memory out of proportion to their length. The stack that's needed depends only on the panes that
     the host has added.
 12. **A save outlasts its release.** Every later release loads it.
+13. **A reopened pane is shown.** When I turn from my work to reopen a pane, I can see it. If I've done
+    nothing since I closed it, rule 3 applies instead.
+14. **Showing a pane doesn't move it.** It reopens in the same place whether or not it's selected.
 
 ## Other rules that a user would notice
 The owner has decided the first six.
@@ -55,20 +64,28 @@ The owner has decided the first six.
 - A pane has no place until it's first docked, reopened or loaded, so when it was added makes no
   difference, and nor do other panes that were never opened. One that's removed and added again starts
   afresh.
-- A group shows the open tab that was selected or docked most recently. Reopening doesn't select.
+- A group shows the open tab that was selected most recently. Docking a pane selects it, and so does
+  reopening a closed one, even for the first time, unless that's at once. Loading selects nothing.
+- A pane is reopened "at once" if no request has come since the one that closed it. Calls that only
+  read, such as `save`, don't count, and nor do refusals, closing a closed pane or reopening an open one.
+  So only the latest close can be undone.
+- Resizing, setting a minimum, or adding or removing a pane that was never opened counts there only if
+  the closed pane's group has an open tab or there's a maximize. Otherwise nothing can hide the pane, so
+  it just keeps its turn in the order of selections, and those requests make no difference to a save.
 - Closing a closed pane, or reopening an open one, does nothing and isn't refused.
 - A divider that was pushed stays there when the dragged one goes back.
 - A drag changes a split's proportions only if the old ones would put its divider in the wrong place,
   so those that a small window is overruling come back when it grows.
 - A divider keeps its id while it's off screen, and no other divider ever gets that id.
 - A maximized pane is shown without the other tabs of its group. Docking any pane, selecting another
-  or removing that one ends the maximize, and reopening another doesn't.
+  or removing that one ends the maximize. So does reopening a closed pane, whenever that selects another.
 - Closing a maximized pane shows the others. It reopens maximized, unless the user has docked,
-  selected, dragged, maximized, restored or loaded since.
+  selected, dragged, maximized, restored or loaded since, or selected another pane by reopening it.
 - A save has each pane's place, each split's exact proportions, which panes are open, the order in
   which they were selected, and any maximize, even of a closed pane. The window, the dividers'
   thickness and ids, the minimums and panes that were never opened make no difference to its text.
-  So 300 to 500 pixels and 600 to 1,000 are saved alike.
+  So 300 to 500 pixels and 600 to 1,000 are saved alike. It also names a pane that has just been closed,
+  for as long as reopening that would be "at once".
 - Loading replaces the whole arrangement, and keeps the layout's window, thickness, panes and minimums.
   A window that's too small is no reason to refuse, and nor is a save with no panes.
 - A saved pane that the layout lacks is left out, as if it had been removed before saving. A pane that
