@@ -22,7 +22,7 @@ import ./layout/visible {
   ratios_reach_the_screen,
 }
 import ./save/arrangement { Arrangement, tabs_of, times_placed, turn_of }
-import ./save/body { read_body, version, write_body }
+import ./save/body { is_known_version, read_body, version_of, write_body }
 import ./save/capture { capture }
 import ./save/envelope { is_intact, is_printable, seal, unseal }
 import ./save/outline { outline, outline_from, with_only }
@@ -454,7 +454,7 @@ export fn Layout.save(self) -> Text {
   }
 
   prove @is_saved_as(arrangement)
-  seal(version, write_body(arrangement))
+  seal(version_of(arrangement), write_body(arrangement))
 }
 
 // Replaces the whole arrangement with a save's, and keeps the window, the panes and their minimums.
@@ -663,11 +663,16 @@ fn Layout.check_open(self, pane: PaneId) fails Problem {
 fn read_save(save: [u8]) -> Arrangement fails Problem {
   claim if succeeds { result.is_possible() }
   claim if unseal(save) is none { fails :damaged_save }
-  claim (fails :later_version) == (unseal(save) is some(contents) and contents.version != "1".bytes)
+  claim (fails :later_version)
+    == (unseal(save) is some(sealed)
+      and sealed.version != "1".bytes
+      and sealed.version != "2".bytes)
 
   contents = unseal(save) else fail :damaged_save
-  if contents.version != version.bytes { fail :later_version }
-  read_body(contents.body) else fail :damaged_save
+  if not is_known_version(contents.version) { fail :later_version }
+  arrangement = read_body(contents.body) else fail :damaged_save
+  if contents.version != version_of(arrangement).bytes { fail :damaged_save }
+  arrangement
 }
 
 // The exports take any number and refuse a bad one, since C would abort on a range in a signature.

@@ -1,5 +1,5 @@
-// The body of a save in version 1, which is `STEPS:OPEN:SELECTED:MAXIMIZED`. README.md describes
-// it.
+// The body of a save, which is `STEPS:OPEN:SELECTED:MAXIMIZED` in version 1. Version 2 adds
+// `:JUST_CLOSED`. README.md describes them.
 
 part proofs/spelling
 
@@ -7,15 +7,22 @@ import /layout/geometry { Axis, Pixels }
 import /layout/share { Ratio }
 import ./arrangement { Arrangement, Cut, Step, are_sound }
 
-// A release that changes the body has to raise this, and still read each earlier version.
-pub const version = "1"
+// A release that changes the body has to add a version, and still read each earlier one.
+pub fn is_known_version(version: [u8]) -> Bool { version == "1".bytes or version == "2".bytes }
+
+// A save has the earliest version that can hold it, so that older releases load all that they can.
+pub fn version_of(arrangement: Arrangement) -> Text {
+  if arrangement.just_closed is none { "1" } else { "2" }
+}
 
 pub fn write_body(arrangement: Arrangement) -> Text {
   claim result == body_text(arrangement)
 
   steps = arrangement.steps.map(write_step).join("/")
   maximized = if arrangement.maximized is some(pane) { "{pane}" } else { "" }
-  "{steps}:{write_numbers(arrangement.open)}:{write_numbers(arrangement.selected)}:{maximized}"
+  body =
+    "{steps}:{write_numbers(arrangement.open)}:{write_numbers(arrangement.selected)}:{maximized}"
+  if arrangement.just_closed is some(pane) { "{body}:{pane}" } else { body }
 }
 
 fn write_step(step: Step) -> Text {
@@ -52,12 +59,14 @@ fn parse(body: [u8]) -> Arrangement? {
     if are_sound(saved.steps) and body == body_text(saved) { result == saved }
   }
 
-  [steps, open, selected, maximized] = body.split(':').list() else return none
+  fields = body.split(':').list()
+  [steps, open, selected, maximized, ..] = fields else return none
   Arrangement {
     steps: try parse_steps(steps),
     open: try parse_numbers(open),
     selected: try parse_numbers(selected),
     maximized: if maximized.is_empty() { none } else { try maximized.to_int() },
+    just_closed: if fields.get(4) is some(pane) { try pane.to_int() } else { none },
   }
 }
 

@@ -35,7 +35,7 @@ fn original() -> Layout { arranged(new_layout(), 300) }
 // These were written by hand, with checksums from zlib.
 const original_save = "dock:1:4/1,2,3/5/v1,1/h3,5:1,3,4:3,4,5,1,2::5ef7fa1b."
 const empty_save = "dock:1:::::03e6f7fb."
-const later_save = "dock:2:anything:44767df5."
+const later_save = "dock:3:anything:abb416cb."
 
 // Each group's tabs, with the one in front in brackets, and its rectangle.
 pub fn sketch(layout: Layout) -> Text {
@@ -202,6 +202,13 @@ test "a save with any one byte changed is refused" {
 test "a save that's impossible is refused, even if the layout lacks the pane that makes it so" {
   var layout = original()
   expect_refusal(edit layout, seal("1", each("1/1/h1,1:1::", "1,9,9:1::")), :damaged_save)
+}
+
+test "a save is of version 2 just if it names a pane that was just closed" {
+  var layout = original()
+  expect saved_panes(seal("2", "1,2:1:::2")).size == 2
+  expect_refusal(edit layout, seal("1", "1,2:1:::2"), :damaged_save)
+  expect_refusal(edit layout, seal("2", "1,2:1::"), :damaged_save)
 }
 
 test "a line ending after a save is ignored" {

@@ -96,7 +96,7 @@ static void expect_refusal(dock_Layout *layout, const void *data, size_t size, d
 }
 
 static void test_bytes_that_are_not_text_are_refused_and_do_not_abort(void) {
-  char save[] = "dock:1:1/2/h3,1:2::1:3dfbc5ad.", later[] = "dock:2:anything:44767df5.";
+  char save[] = "dock:1:1/2/h3,1:2::1:3dfbc5ad.", later[] = "dock:3:anything:abb416cb.";
   dock_Layout layout = new_layout(804, 604);
   EXPECT_OK(dock_Layout_load(&layout, (dock_Bytes){(const uint8_t *)save, strlen(save)}));
   expect_refusal(&layout, later, strlen(later), dock_Problem_later_version);

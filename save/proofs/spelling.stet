@@ -52,7 +52,7 @@ spec fn fields_of(arrangement: Arrangement) -> [[u8]] {
     numbers_text(arrangement.open),
     numbers_text(arrangement.selected),
     if arrangement.maximized is some(pane) { number_text(pane) } else { [] },
-  ]
+  ] + if arrangement.just_closed is some(pane) { [number_text(pane)] } else { [] }
 }
 
 pub spec fn body_text(arrangement: Arrangement) -> [u8] {
