@@ -14,8 +14,8 @@ import ./layout/pane { Pane, PaneId, Panes, Status, find, selected_at, selection
 import ./layout/place { has_landed, is_lone_tab, keeps_places }
 import ./layout/sides { draws_places, places_are_drawn }
 import ./layout/tree {
-  DividerId, Drop, Ratios, Tree, docked, is_tidy, places, splits, stays_in_group, with_ratios,
-  without,
+  DividerId, Drop, Ratios, Tree, docked, has_other_open_tab, is_tidy, places, splits,
+  stays_in_group, with_ratios, without,
 }
 import ./layout/visible {
   Node, axis_of, could_fit, leaf_of, minimum_is_needed, open_part, position_of,
@@ -67,6 +67,8 @@ pub type Layout {
   tree: Tree = :group([]),
   // It has no effect while its pane is closed, but it's kept so that reopening undoes closing.
   maximized: PaneId? = none,
+  // The pane that was closed last, until the user does something else.
+  just_closed: PaneId? = none,
   next_divider: DividerId = 0,
   selections: Int = 0,
 }
@@ -89,6 +91,7 @@ pub type Layout {
   claim if @maximized is some(id) { places(@tree, id) > 0 }
   claim every id: PaneId { selected_at(@panes, id) == 0 or places(@tree, id) > 0 }
   claim selections_differ(@panes)
+  claim if @just_closed is some(id) { @status_of(id) is :closed }
 
   // The rules are kept for the window and the minimums that the host gave.
   claim every method except [resize] { @window == old @window }
@@ -151,16 +154,17 @@ export fn Layout.resize(edit self, width: Int, height: Int) fails Problem {
   claim if fails { identical(self, old self) } else { @has_window(width, height) }
 
   // Nothing else changes, so a window that's shrunk and grown again looks as it did.
-  claim identical(self, Layout { ..old self, window: @window })
+  claim identical(self, Layout { ..old self, window: @window, just_closed: @just_closed })
 
   @window = window_of(width, height)
+  @note_setup_change()
 }
 
 // Adds a pane, which is closed and has no place until it's docked or reopened.
 export fn Layout.add(edit self, pane: PaneId, min_width: Int, min_height: Int) fails Problem {
   claim succeeds == (is_size(min_width) and is_size(min_height) and not (old @panes).has(pane))
   claim if fails { identical(self, old self) }
-  claim identical(self, Layout { ..old self, panes: @panes })
+  claim identical(self, Layout { ..old self, panes: @panes, just_closed: @just_closed })
   claim if succeeds { @has_new_minimum(old self, pane, min_width, min_height) }
   claim if succeeds {
     every id: PaneId {
@@ -172,6 +176,7 @@ export fn Layout.add(edit self, pane: PaneId, min_width: Int, min_height: Int) f
   if @panes.has(pane) { fail :duplicate_pane }
 
   @panes[pane] = Pane { minimum }
+  @note_setup_change()
 }
 
 // Forgets a pane and its place for good, as when it moves to another window.
@@ -189,9 +194,10 @@ export fn Layout.remove(edit self, pane: PaneId) fails Problem {
     @maximized == if old @maximized == pane { none } else { old @maximized }
   }
 
-  _ = @panes.swap_remove(pane) else fail :unknown_pane
+  removed = @panes.swap_remove(pane) else fail :unknown_pane
   @tree = without(@tree, pane)
   if @maximized == pane { @maximized = none }
+  if removed.status is :never_opened { @note_setup_change() } else { @just_closed = none }
 }
 
 // Changes a pane's minimum size.
@@ -199,11 +205,12 @@ export fn Layout.set_minimum(edit self, pane: PaneId, width: Int, height: Int) f
   claim succeeds == (is_size(width) and is_size(height) and (old @panes).has(pane))
   claim if fails { identical(self, old self) }
   claim if succeeds { @has_new_minimum(old self, pane, width, height) }
-  claim identical(self, Layout { ..old self, panes: @panes })
+  claim identical(self, Layout { ..old self, panes: @panes, just_closed: @just_closed })
 
   minimum = Extent { width: pixels(width), height: pixels(height) }
   edit state = @panes.get(pane) else fail :unknown_pane
   state.minimum = minimum
+  @note_setup_change()
 }
 
 // Moves a pane to `drop`, opens it and selects it, and restores a pane that's maximized. The pane
@@ -260,10 +267,14 @@ export fn Layout.close(edit self, pane: PaneId) fails Problem {
   claim fails == not (old @panes).has(pane)
   claim if fails { identical(self, old self) }
   claim every id: PaneId { @is_open(id) == (id != pane and (old self).is_open(id)) }
-  claim identical(self, Layout { ..old self, panes: @panes })
+  claim identical(self, Layout { ..old self, panes: @panes, just_closed: @just_closed })
+  claim @just_closed == if (old self).is_open(pane) { pane } else { old @just_closed }
 
   edit state = @panes.get(pane) else fail :unknown_pane
-  if state.status is :open { state.status = :closed }
+  if state.status is :open {
+    state.status = :closed
+    @just_closed = pane
+  }
 }
 
 // Puts a closed pane back where it belongs. A tab that was in the background goes back there, so
@@ -293,6 +304,7 @@ export fn Layout.select(edit self, pane: PaneId) fails Problem {
   }
 
   @check_open(pane)
+  @just_closed = none
   @selections += 1
   @panes[pane] = Pane { ..find(@panes, pane), selected_at: @selections }
   if @maximized != pane { @restore() }
@@ -302,17 +314,19 @@ export fn Layout.select(edit self, pane: PaneId) fails Problem {
 export fn Layout.maximize(edit self, pane: PaneId) fails Problem {
   claim fails == not (old self).is_open(pane)
   claim if fails { identical(self, old self) } else { @maximized_pane() == pane }
-  claim identical(self, Layout { ..old self, maximized: @maximized })
+  claim identical(self, Layout { ..old self, maximized: @maximized, just_closed: @just_closed })
 
   @check_open(pane)
   @maximized = pane
+  @just_closed = none
 }
 
 // Shows all of the open panes again, after `maximize`.
 export fn Layout.restore(edit self) {
-  claim identical(self, Layout { ..old self, maximized: none })
+  claim identical(self, Layout { ..old self, maximized: none, just_closed: none })
 
   @maximized = none
+  @just_closed = none
 }
 
 // Returns the pane that's shown alone, if there is one.
@@ -447,7 +461,7 @@ export fn Layout.save(self) -> Text {
   claim is_printable(result) and is_intact(result)
   claim read_save(result) returns saved and @is_saved_as(saved)
 
-  arrangement = capture(@tree, @panes, @maximized)
+  arrangement = capture(@tree, @panes, @maximized, @just_closed)
   prove every id: PaneId { arrangement.status_of(id) == @status_of(id) }
   prove every id: PaneId {
     arrangement.selected.has(id) == (selected_at(@panes, id) > 0)
@@ -487,6 +501,12 @@ export fn Layout.load(edit self, save: [u8]) fails Problem {
 
   @selections = arrangement.selected.size
   @maximized = if arrangement.maximized is some(pane) and @panes.has(pane) { pane } else { none }
+
+  // A pane that's left out counts as removed since the close.
+  @just_closed = arrangement.just_closed
+  if @just_closed is not none and tabs_of(arrangement.steps).any(tab => not @panes.has(tab)) {
+    @just_closed = none
+  }
 }
 
 // Returns the panes that a save places, in ascending order of id, or refuses as `load` would. Free
@@ -546,6 +566,7 @@ spec fn Layout.is_saved_as(self, arrangement: Arrangement) -> Bool {
         == (selected_at(@panes, one) < selected_at(@panes, other))
     })
     and arrangement.maximized == @maximized
+    and arrangement.just_closed == @just_closed
 }
 
 // Whether the layout is what an arrangement gives for its panes.
@@ -649,10 +670,18 @@ fn Layout.open_at(edit self, pane: PaneId, drop: Drop) fails Problem {
   if drop.target() is some(target) { @check_open(target) }
   edit state = @panes.get(pane) else fail :unknown_pane
   state.status = :open
+  @just_closed = none
   if stays_in_group(@tree, pane, drop, @panes) { return }
 
   @tree = docked(@tree, pane, drop, @next_divider)
   @next_divider += 1
+}
+
+// Follows a change to the window, a minimum or the panes that were never opened. A save shouldn't
+// show those, so the pane that was just closed is only forgotten if it might reopen out of sight.
+fn Layout.note_setup_change(edit self) {
+  pane = @just_closed else return
+  if @maximized is not none or has_other_open_tab(@tree, pane, @panes) { @just_closed = none }
 }
 
 fn Layout.check_open(self, pane: PaneId) fails Problem {

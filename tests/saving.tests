@@ -33,7 +33,7 @@ fn arranged(take layout: Layout, position: Int) -> Layout {
 fn original() -> Layout { arranged(new_layout(), 300) }
 
 // These were written by hand, with checksums from zlib.
-const original_save = "dock:1:4/1,2,3/5/v1,1/h3,5:1,3,4:3,4,5,1,2::5ef7fa1b."
+const original_save = "dock:2:4/1,2,3/5/v1,1/h3,5:1,3,4:3,4,5,1,2::5:ec213642."
 const empty_save = "dock:1:::::03e6f7fb."
 const later_save = "dock:3:anything:abb416cb."
 
@@ -61,6 +61,12 @@ test "the window, the minimums and panes that were never open make no difference
   expect layout.save() == original_save
 }
 
+test "a save is of version 1 once the user has done something since the last close" {
+  var layout = original()
+  layout.restore()
+  expect layout.save() == "dock:1:4/1,2,3/5/v1,1/h3,5:1,3,4:3,4,5,1,2::5ef7fa1b."
+}
+
 test "the same proportions are saved alike, whatever window they were dragged in" {
   expect arranged(layout_of([5, 4, 3, 2, 1], 1608, 904, 8), 600).save() == original_save
 }
@@ -81,7 +87,7 @@ test "a listing has each pane that has a place, in ascending order" {
 
 test "a listing tells a later version from damage" {
   expect saved_panes(later_save) fails :later_version
-  expect saved_panes(original_save.replace("dock:1", "dock:2")) fails :damaged_save
+  expect saved_panes(original_save.replace("dock:2", "dock:3")) fails :damaged_save
 }
 
 fn loaded(take layout: Layout, save: Str) -> Layout {
@@ -220,16 +226,17 @@ test "a line ending after a save is ignored" {
 // A checksum stops nearly all random bytes, so these are edits that have a right one.
 test "a forged save is refused, or gives a layout that works" (seed: u64) {
   var rng = random.new(seed)
+  (version, ending) = each(("1", ""), ("2", ":2"))
   alphabet = "0123456789,/:-hv".bytes
   for _ in 0..50 {
-    var body = copy "4/1,2,3/5/v1,1/h3,5:1,3,4:3,4,5,1,2:3".bytes
+    var body = concat(["4/1,2,3/5/v1,1/h3,5:1,3,4:3,4,5,1,2:3", ending])
     for _ in 0..=rng.below(3) {
       at = rng.below(body.size - 2)
       body.remove_range(at, at + rng.below(3))
       if rng.below(2) == 0 { body.insert(at, alphabet[rng.below(alphabet.size)]) }
     }
 
-    check_forgery(seal("1", body.utf8_lossy()))
+    check_forgery(seal(version, body.utf8_lossy()))
   }
 }
 
