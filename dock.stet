@@ -120,7 +120,7 @@ pub type Layout {
   }
 
   // No other request changes the order in which the panes were selected.
-  claim every method except [remove, dock, select, load] {
+  claim every method except [remove, dock, reopen, select, load] {
     every id: PaneId { selected_at(@panes, id) == selected_at(old @panes, id) }
   }
 
@@ -131,7 +131,7 @@ pub type Layout {
   }
 
   // Only these requests start or end a maximize.
-  claim every method except [remove, dock, select, maximize, restore, drag, load] {
+  claim every method except [remove, dock, reopen, select, maximize, restore, drag, load] {
     @maximized == old @maximized
   }
 
@@ -277,9 +277,11 @@ export fn Layout.close(edit self, pane: PaneId) fails Problem {
   }
 }
 
-// Puts a closed pane back where it belongs. A tab that was in the background goes back there, so
-// to be sure that the user sees it, call `select` next. It's fine if it's open already.
-// A pane that has never been open goes where a drop at the window's right edge would put it.
+// Puts a closed pane back where it belongs and selects it, which brings it to the front of its
+// group and ends any other pane's maximize. A pane that has never been open goes where a drop at
+// the window's right edge would put it. If it's open already, nothing changes, even if it's hidden.
+// Reopening a pane straight after closing it only undoes that, so one that was hidden is hidden
+// again. To show the pane in those cases too, call `select` next.
 export fn Layout.reopen(edit self, pane: PaneId) fails Problem {
   claim fails == not (old @panes).has(pane)
   claim if fails { identical(self, old self) }
@@ -292,7 +294,15 @@ export fn Layout.reopen(edit self, pane: PaneId) fails Problem {
   claim keeps_places(@tree, old @tree, pane)
 
   edit state = @panes.get(pane) else fail :unknown_pane
-  if state.status is :never_opened { @open_at(pane, :edge(:right)) } else { state.status = :open }
+  match state.status {
+    :open => return
+    :closed => state.status = :open
+    :never_opened => @open_at(pane, :edge(:right))
+  }
+
+  // **Closing is safe,** so a pane that's reopened at once is left just as it was.
+  was_just_closed = @just_closed.take() == pane
+  if not was_just_closed { @select(pane) }
 }
 
 // Brings an open pane to the front of its group, and restores any other pane that's maximized.

@@ -145,8 +145,14 @@ test "closed panes can be reopened in any order" {
   for pane in closed { layout.close(pane) }
   expect layout.frame().groups.is_empty()
 
-  while not closed.is_empty() { layout.reopen(closed.remove(each(0..closed.size))) }
-  expect layout.frame() == workbench().frame()
+  var expected = workbench()
+  while not closed.is_empty() {
+    pane = closed.remove(each(0..closed.size))
+    layout.reopen(pane)
+    expected.select(pane)
+  }
+
+  expect layout.frame() == expected.frame()
 }
 
 test "a closed pane keeps its place when its neighbors leave" {
@@ -167,7 +173,9 @@ test "a group's only open tab stays with its closed ones if it's dropped beside 
   expect layout.frame() == before
 
   layout.reopen(2)
-  expect layout.frame() == workbench().frame()
+  var expected = workbench()
+  expected.select(2)
+  expect layout.frame() == expected.frame()
 }
 
 // Pane 4 is on the left, and tabs 1, 2 and 3 are on the right. The given panes are then closed.
@@ -189,7 +197,7 @@ test "a lone tab that's dropped on any side of itself keeps its position among t
   layout.dock(2, beside(2, each(Side.all)))
   layout.reopen(1)
   layout.reopen(3)
-  expect sketch(layout) == "4: 0,0 200x604; 2: 204,0 600x604" and tabs(layout) == [[4], [1, 2, 3]]
+  expect sketch(layout) == "4: 0,0 200x604; 3: 204,0 600x604" and tabs(layout) == [[4], [1, 2, 3]]
   expect layout.frame().dividers == three_tabs(closed: []).frame().dividers
 }
 
@@ -204,9 +212,9 @@ test "dropping a lone tab beside itself ends any maximize" {
   var layout = three_tabs(closed: [1, 3])
   layout.maximize(each(2, 4))
   layout.dock(2, beside(2, :left))
-  layout.reopen(1)
   expect layout.maximized_pane() is none
-  expect sketch(layout) == "4: 0,0 200x604; 2: 204,0 600x604" and tabs(layout) == [[4], [1, 2]]
+  layout.reopen(1)
+  expect sketch(layout) == "4: 0,0 200x604; 1: 204,0 600x604" and tabs(layout) == [[4], [1, 2]]
 }
 
 test "a tab that was closed while maximized reopens in its group after a lone tab's drop" {
@@ -215,7 +223,7 @@ test "a tab that was closed while maximized reopens in its group after a lone ta
   layout.close(1)
   layout.dock(2, beside(2, :left))
   layout.reopen(1)
-  expect sketch(layout) == "4: 0,0 200x604; 2: 204,0 600x604" and tabs(layout) == [[4], [1, 2]]
+  expect sketch(layout) == "4: 0,0 200x604; 1: 204,0 600x604" and tabs(layout) == [[4], [1, 2]]
 }
 
 test "a tab that's dropped beside itself leaves another open tab, even one behind a maximize" {
@@ -315,13 +323,11 @@ test "a first opening takes more than a quarter if its minimum needs it" {
   expect sketch(layout) == "1: 0,0 596x447; 2: 0,451 596x149; 3: 600,0 400x600"
 }
 
-test "a first opening doesn't end another pane's maximize" {
+test "a first opening ends another pane's maximize" {
   var layout = two_docked(:bottom)
   layout.maximize(1)
   layout.reopen(3)
-  expect sketch(layout) == "1: 0,0 1000x600"
-  layout.restore()
-  expect sketch(layout) == third_on_the_right
+  expect layout.maximized_pane() is none and sketch(layout) == third_on_the_right
 }
 
 test "after its first opening, a pane has a place to go back to" {

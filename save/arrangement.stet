@@ -13,7 +13,7 @@ pub data Arrangement {
   steps: List<Step>,
   // In ascending order.
   open: List<PaneId>,
-  // The latest is last. A pane that has only ever been reopened isn't among them.
+  // The latest is last. A pane may be missing, since reopening didn't select in older releases.
   selected: List<PaneId>,
   // It may be closed.
   maximized: PaneId?,

@@ -21,12 +21,14 @@ pub type Model {
   pub thickness: Int,
   pub minimums: List<Extent>,
   pub open: Set<Int> = Set(),
-  pub maximized: Int? = none,
+  maximized: Int? = none,
   // A group's tabs are in this order.
   places: List<Place> = [],
   splits: List<Split> = [],
   // The latest is last.
   selections: List<Int> = [],
+  // Reopening this pane now would be "at once".
+  just_closed: Int? = none,
 }
 
 pub fn Model.new(window: Rect, thickness: Int, minimums: [Extent]) -> Model {
@@ -39,20 +41,40 @@ pub fn Model.maximized_pane(self) -> Int? {
   if @maximized is some(pane) and @open.has(pane) { pane } else { none }
 }
 
-pub fn Model.close(edit self, pane: Int) { _ = @open.swap_remove(pane) }
+pub fn Model.close(edit self, pane: Int) {
+  if @open.has(pane) { @just_closed = pane }
+  _ = @open.swap_remove(pane)
+}
 
 pub fn Model.reopen(edit self, pane: Int) {
+  if @open.has(pane) { return }
   if not @has_place(pane) { @put(pane, :edge(:right)) }
   @open.add(pane)
+  if @just_closed != pane { @select(pane) }
+  @just_closed = none
 }
 
 pub fn Model.select(edit self, pane: Int) {
   @selections.push(pane)
   if @maximized != pane { @maximized = none }
+  @just_closed = none
+}
+
+pub fn Model.set_maximized(edit self, pane: Int?) {
+  @maximized = pane
+  @just_closed = none
+}
+
+// Follows a change to the window, a minimum or the panes that were never opened.
+pub fn Model.change_setup(edit self) {
+  if @just_closed is some(pane) and (@maximized is not none or @open_tabs_with(pane).size > 0) {
+    @just_closed = none
+  }
 }
 
 pub fn Model.remove(edit self, pane: Int) {
   @close(pane)
+  if @has_place(pane) { @just_closed = none } else { @change_setup() }
   @places.retain(it => it.pane != pane)
   @selections.retain(it => it != pane)
   if @maximized == pane { @maximized = none }
@@ -68,7 +90,7 @@ pub fn Model.dock(edit self, pane: Int, drop: Drop) {
   if not stays { @put(pane, drop) }
   @open.add(pane)
   @selections.push(pane)
-  @maximized = none
+  @set_maximized(none)
 }
 
 // Returns the open tabs of a pane's group, even those that are behind a maximized pane.
@@ -208,7 +230,7 @@ pub fn Model.move_dividers(edit self, positions: [Int]) {
   var by_split = Map<Int, Int>()
   for at, divider in @frame().dividers { by_split[divider.id] = positions[at] }
   @refit(@shown(), @window, by_split)
-  @maximized = none
+  @set_maximized(none)
 }
 
 // A split only gets new proportions if its old ones would put its divider in the wrong place.

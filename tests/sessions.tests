@@ -41,7 +41,7 @@ fn Session.step(edit self) {
     20 => @set_minimum(pane, Extent { width: @rng.below(15), height: @rng.below(15) })
     21 => if @model.open.has(pane) {
       @layout.maximize(pane)
-      @model.maximized = pane
+      @model.set_maximized(pane)
     }
     22 => if @model.open.has(pane) {
       @layout.select(pane)
@@ -49,7 +49,7 @@ fn Session.step(edit self) {
     }
     23 => {
       @layout.restore()
-      @model.maximized = none
+      @model.set_maximized(none)
     }
     else => {
       @layout.remove(pane)
@@ -62,11 +62,13 @@ fn Session.step(edit self) {
 fn Session.resize(edit self, width: Int, height: Int) {
   @layout.resize(width, height)
   @model.window = Rect { x: 0, y: 0, width, height }
+  @model.change_setup()
 }
 
 fn Session.set_minimum(edit self, pane: Int, minimum: Extent) {
   @layout.set_minimum(pane, minimum.width, minimum.height)
   @model.minimums[pane] = minimum
+  @model.change_setup()
 }
 
 fn Session.minimum_of(self, group: Group, axis: Axis) -> Int {
@@ -118,13 +120,10 @@ fn Session.dock(edit self, pane: Int) {
 
 fn Session.reopen(edit self, pane: Int) {
   dropped = @layout.preview(pane, :edge(:right)).frame
-  maximized = @layout.maximized_pane()
   @layout.reopen(pane)
   if not @model.has_place(pane) {
-    expect @layout.maximized_pane() == maximized
-    var restored = copy @layout
-    restored.restore()
-    frame = restored.frame()
+    expect @layout.maximized_pane() is none
+    frame = @layout.frame()
     expect frame.groups == dropped.groups
     expect frame.dividers.map(it => it.rect) == dropped.dividers.map(it => it.rect)
   }

@@ -134,7 +134,7 @@ static void test_a_lone_tab_that_is_dropped_beside_itself_stays_in_its_group(int
   dock_Frame frame = dock_Layout_frame(&layout);
   EXPECT(frame.groups.size == (size_t)count);
   dock_Group group = frame.groups.data[0];
-  EXPECT(group.tabs.size == 2 && group.tabs.data[1] == count && group.front == 0);
+  EXPECT(group.tabs.size == 2 && group.tabs.data[1] == count && group.front == count);
   dock_drop_Frame(&frame);
   dock_drop_Layout(&layout);
 }
