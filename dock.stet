@@ -135,6 +135,11 @@ pub type Layout {
     @maximized == old @maximized
   }
 
+  // Only a close, or a save that was made after one, makes a pane count as just closed.
+  claim every method except [close, load] {
+    @just_closed is none or @just_closed == old @just_closed
+  }
+
 // Makes a layout that has no panes yet.
 export fn Layout.new(width: Int, height: Int, divider_thickness: Int) -> Layout fails Problem {
   claim succeeds == (is_size(width) and is_size(height) and is_size(divider_thickness))
@@ -155,6 +160,7 @@ export fn Layout.resize(edit self, width: Int, height: Int) fails Problem {
 
   // Nothing else changes, so a window that's shrunk and grown again looks as it did.
   claim identical(self, Layout { ..old self, window: @window, just_closed: @just_closed })
+  claim if succeeds { @cannot_hide_just_closed() }
 
   @window = window_of(width, height)
   @note_setup_change()
@@ -166,6 +172,7 @@ export fn Layout.add(edit self, pane: PaneId, min_width: Int, min_height: Int) f
   claim if fails { identical(self, old self) }
   claim identical(self, Layout { ..old self, panes: @panes, just_closed: @just_closed })
   claim if succeeds { @has_new_minimum(old self, pane, min_width, min_height) }
+  claim if succeeds { @cannot_hide_just_closed() }
   claim if succeeds {
     every id: PaneId {
       @was_never_opened(id) == (id == pane or (old self).was_never_opened(id))
@@ -184,6 +191,7 @@ export fn Layout.remove(edit self, pane: PaneId) fails Problem {
   claim fails == not (old @panes).has(pane)
   claim if fails { identical(self, old self) }
   claim not @panes.has(pane)
+  claim if succeeds { @cannot_hide_just_closed() }
   claim keeps_places(@tree, old @tree, pane)
   claim every id: PaneId {
     id == pane or identical(@panes.get(id), (old @panes).get(id))
@@ -205,6 +213,7 @@ export fn Layout.set_minimum(edit self, pane: PaneId, width: Int, height: Int) f
   claim succeeds == (is_size(width) and is_size(height) and (old @panes).has(pane))
   claim if fails { identical(self, old self) }
   claim if succeeds { @has_new_minimum(old self, pane, width, height) }
+  claim if succeeds { @cannot_hide_just_closed() }
   claim identical(self, Layout { ..old self, panes: @panes, just_closed: @just_closed })
 
   minimum = Extent { width: pixels(width), height: pixels(height) }
@@ -225,6 +234,7 @@ export fn Layout.dock(edit self, pane: PaneId, drop: Drop) fails Problem {
   }
 
   claim if succeeds { @maximized is none and @has_selected(old self, pane) }
+  claim if succeeds { @just_closed is none }
   claim keeps_places(@tree, old @tree, pane)
 
   // **A lone tab stays in its group,** and any other drop goes where it was asked to.
@@ -293,6 +303,14 @@ export fn Layout.reopen(edit self, pane: PaneId) fails Problem {
   claim (old self).was_never_opened(pane) or identical(@tree, old @tree)
   claim keeps_places(@tree, old @tree, pane)
 
+  // **A reopened pane is shown.** It's selected, unless it was open or has only just been closed.
+  spec selects = not (old self).is_open(pane) and not (old self).was_just_closed(pane)
+  claim if (old self).is_open(pane) { identical(self, old self) }
+  claim if succeeds and selects { @has_selected(old self, pane) }
+  claim if succeeds {
+    @maximized == if selects and old @maximized != pane { none } else { old @maximized }
+  }
+
   edit state = @panes.get(pane) else fail :unknown_pane
   match state.status {
     :open => return
@@ -301,8 +319,8 @@ export fn Layout.reopen(edit self, pane: PaneId) fails Problem {
   }
 
   // **Closing is safe,** so a pane that's reopened at once is left just as it was.
-  was_just_closed = @just_closed.take() == pane
-  if not was_just_closed { @select(pane) }
+  is_at_once = @just_closed.take() == pane
+  if not is_at_once { @select(pane) }
 }
 
 // Brings an open pane to the front of its group, and restores any other pane that's maximized.
@@ -312,6 +330,8 @@ export fn Layout.select(edit self, pane: PaneId) fails Problem {
   claim if succeeds {
     @maximized == if old @maximized == pane { pane } else { none }
   }
+
+  claim if succeeds { @just_closed is none }
 
   @check_open(pane)
   @just_closed = none
@@ -324,7 +344,9 @@ export fn Layout.select(edit self, pane: PaneId) fails Problem {
 export fn Layout.maximize(edit self, pane: PaneId) fails Problem {
   claim fails == not (old self).is_open(pane)
   claim if fails { identical(self, old self) } else { @maximized_pane() == pane }
-  claim identical(self, Layout { ..old self, maximized: @maximized, just_closed: @just_closed })
+  claim if succeeds {
+    identical(self, Layout { ..old self, maximized: pane, just_closed: none })
+  }
 
   @check_open(pane)
   @maximized = pane
@@ -351,6 +373,7 @@ export fn Layout.maximized_pane(self) -> PaneId? {
 export fn Layout.drag(edit self, divider: DividerId, position: Int) fails Problem {
   claim fails == ((old self).divider_axis(divider) is none)
   claim if fails { identical(self, old self) } else { @maximized is none }
+  claim if succeeds { @just_closed is none }
 
   // The panes, the tabs and the groups stay as they were, and so does any split that's off screen.
   claim identical(@panes, old @panes)
@@ -554,6 +577,14 @@ pub spec fn Layout.was_never_opened(self, pane: PaneId) -> Bool {
   @panes.get(pane)?.status == :never_opened
 }
 
+// Whether reopening this pane now would be "at once".
+pub spec fn Layout.was_just_closed(self, pane: PaneId) -> Bool { @just_closed == pane }
+
+// Whether it's the same as `other` in every way, except that no pane has just been closed.
+pub spec fn Layout.is_back_to(self, other: Layout) -> Bool {
+  identical(self, Layout { ..other, just_closed: none })
+}
+
 // A tab that's hidden behind a maximized pane counts as open.
 pub spec fn Layout.is_only_open_tab(self, pane: PaneId) -> Bool {
   @is_open(pane) and is_lone_tab(@tree, pane, @panes)
@@ -586,7 +617,12 @@ spec fn Layout.has_loaded(self, arrangement: Arrangement) -> Bool {
       state.status == arrangement.status_of(id)
         and state.selected_at == turn_of(arrangement.selected, id)
     })
-    and @maximized == if arrangement.maximized is some(id) and @panes.has(id) { id } else { none }
+    and @maximized == (if arrangement.maximized is some(id) and @panes.has(id) { id } else { none })
+    and (if every id in tabs_of(arrangement.steps) { @panes.has(id) } {
+      @just_closed == arrangement.just_closed
+    } else {
+      @just_closed is none
+    })
 }
 
 // Whether these are just the panes that have a place, each with whether it's open.
@@ -602,6 +638,11 @@ pub spec fn Layout.is_arranged_as(self, saved: Layout) -> Bool {
     and (every id, state in @panes { state.status == saved.status_of(id) })
     and @has_selections_of(saved)
     and @maximized == if saved.maximized is some(id) and @panes.has(id) { id } else { none }
+}
+
+// Whether the same pane has just been closed, or none has in either.
+pub spec fn Layout.has_last_close_of(self, other: Layout) -> Bool {
+  @just_closed == other.just_closed
 }
 
 // Whether the same panes have been selected, in the same order.
@@ -655,6 +696,12 @@ spec fn Layout.has_selected(self, before: Layout, pane: PaneId) -> Bool {
     id == pane
       or selected_at(before.panes, id) == selected_at(@panes, id) < selected_at(@panes, pane)
   }
+}
+
+// Whether a pane that still counts as just closed has no open tab or maximize to reopen behind.
+spec fn Layout.cannot_hide_just_closed(self) -> Bool {
+  pane = @just_closed else return true
+  @maximized is none and is_lone_tab(@tree, pane, @panes)
 }
 
 spec fn Layout.should_show(self, pane: PaneId) -> Bool {

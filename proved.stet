@@ -6,26 +6,34 @@ import ./layout/pane { PaneId }
 import ./layout/tree { Beside, Drop, Side }
 import ./save/envelope { addition_is_noticed, change_is_noticed, cut_is_noticed }
 
-// **Closing is safe.** All of the layout is as it was, and not just what's on screen.
+// **Closing is safe.** All of the layout is as it was, and not just what's on screen. A pane that
+// was closed before this one can no longer be reopened "at once", since these requests came
+// between.
 pub fn reopening_undoes_closing(before: Layout, pane: PaneId) -> ProofOnly<Bool> fails Problem {
   claim if before.is_open(pane) { succeeds and result }
 
   var layout = copy before
   layout.close(pane)
   layout.reopen(pane)
-  proof_only(identical(layout, before))
+  proof_only(layout.is_back_to(before))
 }
 
-// **A first opening is a drop at the right edge,** whatever came before it. The drop also selects
-// the pane, which ends any maximize, and that's all that differs.
+// **A reopened pane is shown.** It's the one that the user sees in its group.
+pub fn reopening_shows_the_pane(before: Layout, pane: PaneId) -> Bool fails Problem {
+  claim if succeeds and not before.is_open(pane) and not before.was_just_closed(pane) { result }
+
+  var layout = copy before
+  layout.reopen(pane)
+  layout.frame().groups.any(group => group.front == pane)
+}
+
+// **A first opening is a drop at the right edge,** whatever came before it.
 pub fn first_opening_matches_drop(before: Layout, pane: PaneId) -> ProofOnly<Bool> fails Problem {
   claim if before.was_never_opened(pane) { succeeds and result }
 
   var dropped = copy before, layout = copy before
   dropped.dock(pane, :edge(:right))
   layout.reopen(pane)
-  layout.restore()
-  layout.select(pane)
   proof_only(identical(layout, dropped))
 }
 
@@ -91,6 +99,16 @@ pub fn loading_undoes_saving(saved: Layout, before: Layout) -> ProofOnly<Bool> f
       and layout.has_setup_of(before)
       and (not before.has_setup_of(saved) or layout.has_outline_of(saved))
   )
+}
+
+// A pane that would have been reopened "at once" still is after a save and a load, and no other.
+pub fn loading_keeps_the_last_close(saved: Layout, before: Layout) -> ProofOnly<Bool>
+    fails Problem {
+  claim if before.has_setup_of(saved) { succeeds and result }
+
+  var layout = copy before
+  layout.load(saved.save())
+  proof_only(layout.has_last_close_of(saved))
 }
 
 // A listing has the panes that had a place when the layout was saved.
