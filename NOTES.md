@@ -7,7 +7,8 @@ ticket doesn't name them. So rule 3 wins there: a background tab, or a pane behi
 back out of sight, however long the user took. A host that calls `select` after `reopen` always shows it.
 
 Rule 10 carries that over to a save that's made straight after the close. So such a save names the pane,
-which takes version 2 of the format. If rule 3 may give way, there's no need to write version 2.
+which takes version 2 of the format, and the last release refuses that as a later version. Its text also
+changes if a resize or the like then ends "at once". If rule 3 may give way, there's no need to write version 2.
 
 ## Rules that must always hold
 1. **No gaps and no overlaps.** While a pane is open, each pixel of the window belongs to exactly one

@@ -71,8 +71,8 @@ Each of these follows `dock_Layout_`. The generated header, dist/c/dock.h, docum
 | `add`, `set_minimum`, `remove` | Adds a closed pane, changes its minimum size, or forgets it. |
 | `dock` | Moves a pane to a window's edge, beside a group, or among a group's tabs. A group's only open tab stays where it is if it's dropped beside itself. |
 | `preview` | Returns the pane's rectangle and the whole frame after such a drop, and whether all would fit. |
-| `close`, `reopen`, `is_open` | Hides a pane, or puts it back where it belongs. One that has never been open goes along the right edge, as if it were dropped there. |
-| `select` | Brings a tab to the front. Call it after `reopen` if the user has to see the pane. |
+| `close`, `reopen`, `is_open` | Hides a pane, or puts it back where it belongs and selects it, as below. One that has never been open goes along the right edge, as if it were dropped there. |
+| `select` | Brings a tab to the front, and ends any other pane's maximize. |
 | `maximize`, `restore`, `maximized_pane` | Shows one pane alone, or all of them again. |
 | `drag` | Moves a divider toward a position. Its id stays the same throughout a drag. |
 | `frame` | Returns the groups and dividers to draw, and the smallest window that they fit in. |
@@ -86,6 +86,17 @@ Each of these follows `dock_Layout_`. The generated header, dist/c/dock.h, docum
   To carry on instead, see `dock_TRY` below.
 - A request takes time in proportion to the number of panes, and about a millisecond at most for 1,000.
 - Don't use a layout on one thread while another changes it.
+
+### Reopening a pane
+Reopening a closed pane selects it, so it comes to the front of its group and ends any other pane's
+maximize. That includes a first opening, and a pane whose place came from a save. A pane that was closed
+while maximized reopens maximized, if nothing has ended that since.
+
+There are two cases in which it doesn't select. To show the pane even then, call `select` next.
+- A pane that's open already stays as it is, even if it's behind another.
+- Closing a pane and reopening it **at once** gives the same layout back, so one that was hidden is
+  hidden again. It's at once if no other request came between, however long the user took, and even
+  across a save and a load. NOTES.md says just which requests count.
 
 ### Carrying on with `dock_TRY`
 Inside `dock_TRY(heap, call)`, a call that would abort stops, and your program goes on. It gives
@@ -108,8 +119,9 @@ Other calls, such as `frame`, can run out of stack too, and need a `dock_TRY` of
 
 ## Save it, and load it again
 A save has each pane's place, open or closed, each split's exact proportions, the order in which the
-panes were selected, and any maximize. It has nothing of the window, the dividers' thickness and ids,
-the minimums, or panes that were never opened. To switch workspaces, save one and load another.
+panes were selected, any maximize, and any pane that has just been closed. It has nothing of the window,
+the dividers' thickness and ids, the minimums, or panes that were never opened. To switch workspaces,
+save one and load another.
 
 This host loads at start, and saves at exit. `dock_saved_panes` needs no layout, and lists a save's
 panes in ascending order of id, so that the host can bring back its documents first.
@@ -183,19 +195,21 @@ int main(void) {
 
 ### The format
 ```text
-dock:VERSION:STEPS:OPEN:SELECTED:MAXIMIZED:CHECKSUM.
+dock:1:STEPS:OPEN:SELECTED:MAXIMIZED:CHECKSUM.
+dock:2:STEPS:OPEN:SELECTED:MAXIMIZED:JUST_CLOSED:CHECKSUM.
 dock:1:4/1,2,3/5/v1,1/h3,5:1,3,4:3,4,5,1,2::5ef7fa1b.
 ```
-In this one, pane 4 has the left 3/8 of the window. On the right, tabs 1, 2 and 3 are above pane 5.
+In the last of those, pane 4 has the left 3/8 of the window. On the right, tabs 1, 2 and 3 are above pane 5.
 Panes 2 and 5 are closed.
 
 | Field | What it holds |
 |-|-|
-| VERSION | 1. A later version is any greater whole number. |
+| The version | 2 if a pane has just been closed, and otherwise 1. A later version is any greater whole number. A release that only knows version 1 refuses version 2 as a later one. |
 | STEPS | The groups and splits, separated by `/`, or nothing if no pane has a place. A group is its tabs' ids in order, open or closed. A split comes after the steps of its left or top side and then those of the other. It's `h` for side by side or `v` for one above the other, and then the two sides' shares. |
 | OPEN | The open panes, in ascending order. |
-| SELECTED | The panes that have been selected or docked, with the latest last. |
+| SELECTED | The panes that have been selected, including by docking or reopening, with the latest last. |
 | MAXIMIZED | The maximized pane, even if it's closed, or nothing. |
+| JUST_CLOSED | The closed pane that would be reopened at once, if that were the next request. It's never empty. |
 | CHECKSUM | The CRC-32, as in gzip, of all that comes before this field's colon, as eight lowercase hex digits. |
 
 Numbers are decimal, with no `+`, no leading zero and no `-0`, and a list of them is separated by commas.
@@ -221,7 +235,7 @@ For every layout, and every window size:
   its own side of the divider between them.
 - In a window that's at least `frame.minimum`, dividers are as thick as you asked. A split that has
   room for its minimums is within a pixel of its proportions, unless a side is held at its minimum.
-- Each group shows the open tab that was selected or docked most recently.
+- Each group shows the open tab that was selected most recently, including by docking or reopening.
 - A drag takes its divider as near to the mouse as any moves of the dividers could, and moves each
   other divider no more than it has to for that. It takes no pane below its minimum, or further below
   it. That holds in a window that's too small, and with minimums of 0.
@@ -235,12 +249,18 @@ For every layout, and every window size:
 - A pane keeps its place, open or closed, until it's docked again or removed, or a save is loaded. Any
   two such panes stay in the same order as tabs, or on the same sides of the same split. Only a drag
   changes that split's proportions, so shrinking the window and growing it again changes nothing.
-- Closing an open pane and reopening it at once restores the whole layout. Restoring after a maximize
-  also leaves the panes as they were.
-- Reopening a pane that has no place yet, and then restoring and selecting it, gives
-  the same layout as a drop at the right edge.
-- Docking, dragging, restoring, selecting another pane or removing that one ends a maximize. No other
-  request does, apart from `load` or another `maximize`, though it has no effect while its pane is closed.
+- Closing an open pane and reopening it at once restores the whole layout, except that a pane which was
+  closed before it no longer counts as just closed. Restoring after a maximize also leaves the panes as
+  they were.
+- Reopening a closed pane that hasn't just been closed selects it, leaves the others in their order of
+  selection, and puts it on screen in front of its group. Reopening an open pane changes nothing.
+- Only `close` and `load` make a pane count as just closed. Docking, selecting, dragging, maximizing,
+  restoring or closing another pane ends that. So does a resize, a new minimum, or adding or removing a
+  pane, if the closed one has an open tab or a maximize to reopen behind.
+- Reopening a pane that has no place yet gives the same layout as a drop at the right edge.
+- Docking, dragging, restoring, selecting another pane or removing that one ends a maximize, and so does
+  a reopening that selects another. No other request does, apart from `load` or another `maximize`,
+  though it has no effect while its pane is closed.
 - A preview has the frame that the drop gives, and is refused just when the drop is. Its `fits` says
   whether the window is at least that frame's `minimum`.
 - A request other than a load is refused just when a size is out of range, the pane to add exists
@@ -254,6 +274,8 @@ For every save, and any bytes at all:
   maximize, for the panes that the layout has. A split that's left with an empty side is dropped, and a
   pane that the save lacks counts as never opened. The window, thickness, panes and minimums are kept.
   Proportions come back in their lowest terms, which divide any length at the same pixel.
+- In a layout with the same window, thickness, panes and minimums, it also gives the same pane, or none,
+  as just closed.
 - Any bytes are either refused, and nothing changes, or give a layout for which all of the above holds,
   and whose dividers all have new ids.
 - Loading and listing always end, never run out of stack by recursing, and never panic, unless the
@@ -285,11 +307,12 @@ and the fixed tests cover:
 - Which side gets an odd pixel, and how a window that's too small is shared out.
 - That a drag keeps a split's proportions if they still put its divider in the right place.
 - That selecting a pane moves no rectangle.
+- That a pane is in front when it's reopened after any other request, such as a resize or another reopening.
 - Which `dock_Problem` any other refusal gives, and that a later version has its own.
 - That a loaded layout answers later requests as the saved one does, and that a pane which is left out
   is as if it had been removed.
 - That the window, thickness, dividers' ids, minimums and unopened panes make no difference to a save,
-  and that saving straight after a load gives the same text.
+  apart from ending a pane's time as just closed, and that saving straight after a load gives the same text.
 - That the format is the one above, that line endings are ignored, and that old saves still load.
 
 test/hosts.sh tests the calls from C, and the depths that fit in 128 KiB and 1 MiB of stack. It runs

@@ -446,7 +446,7 @@ export fn Layout.frame(self) -> Frame {
     }
   }
 
-  // Each group shows the tab that was selected or docked most recently.
+  // Each group shows the tab that was selected most recently, including by docking or reopening.
   claim shows_latest_tabs(result.groups, @panes)
 
   // **No pane is squeezed without need.** `result.minimum` is enough, and so is any window in which
