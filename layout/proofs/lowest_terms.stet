@@ -13,7 +13,7 @@ proof fn quotients_are_coprime(first: Pixels, second: Pixels) {
 
   // Their product divides both numbers, and so it divides `divisor` too.
   divides_in_turn(first, divisor, common)
-  divides_in_turn(second, divisor, common)
+  divides_in_turn(second, divisor, common)  // This is the other half of that argument.
 }
 
 proof fn divides_in_turn(number: Int, one: Int, other: Int) {
