@@ -255,8 +255,8 @@ For every layout, and every window size:
 - Reopening a closed pane that hasn't just been closed selects it, leaves the others in their order of
   selection, and puts it on screen in front of its group. Reopening an open pane changes nothing.
 - Only `close` and `load` make a pane count as just closed. Docking, selecting, dragging, maximizing,
-  restoring or closing another pane ends that. So does a resize, a new minimum, or adding or removing a
-  pane, if the closed one has an open tab or a maximize to reopen behind.
+  restoring or closing another open pane ends that. So does a resize, a new minimum, or adding or
+  removing a pane, if that leaves the closed one an open tab or a maximize to reopen behind.
 - Reopening a pane that has no place yet gives the same layout as a drop at the right edge.
 - Docking, dragging, restoring, selecting another pane or removing that one ends a maximize, and so does
   a reopening that selects another. No other request does, apart from `load` or another `maximize`,
