@@ -227,7 +227,8 @@ For every layout, and every window size:
   reaches outside it.
 - No pane is below its minimum if any positions of the dividers would give all of them theirs, or if
   the window is at least `frame.minimum`. That includes background tabs, and holds for widths and
-  heights separately. No smaller window has room for those minimums and the dividers.
+  heights separately. No smaller window has room for those minimums and the dividers. While a pane is
+  maximized, this rule and `frame.minimum` leave out all of the others.
 - Each open pane is a tab of exactly one group, unless another pane is maximized, and no closed pane
   is shown. There's one divider fewer than there are groups. No two have the same id, and an id is
   never used again.
@@ -242,25 +243,25 @@ For every layout, and every window size:
 - A drag leaves the panes, tabs and groups as they were, and the proportions of any split that's off
   screen.
 - Dropping a group's only open tab beside itself succeeds, and gives the same layout as restoring and
-  then selecting it. So no pane or divider moves, and closed panes reopen where they would have. A tab
+  then selecting it. So every pane keeps its place, and closed ones reopen where they would have. A tab
   that's hidden behind a maximized pane counts as open.
 - Any other drop puts its pane on the side or at the tab that was asked for. A new split gives it a
   half beside a group, or a quarter at the window's edge.
 - A pane keeps its place, open or closed, until it's docked again or removed, or a save is loaded. Any
   two such panes stay in the same order as tabs, or on the same sides of the same split. Only a drag
-  changes that split's proportions, so shrinking the window and growing it again changes nothing.
-- Closing an open pane and reopening it at once restores the whole layout, except that a pane which was
-  closed before it no longer counts as just closed. Restoring after a maximize also leaves the panes as
-  they were.
-- Reopening a closed pane that hasn't just been closed selects it, leaves the others in their order of
-  selection, and puts it on screen in front of its group. Reopening an open pane changes nothing.
-- Only `close` and `load` make a pane count as just closed. Docking, selecting, dragging, maximizing,
-  restoring or closing another open pane ends that. So does a resize, a new minimum, or adding or
-  removing a pane, if that leaves the closed one an open tab or a maximize to reopen behind.
+  changes that split's proportions, so shrinking the window and growing it again gives the same rectangles.
+- Closing an open pane and reopening it at once restores the whole layout. It's too late by then to
+  undo an earlier close in that way.
+- Any other reopening of a closed pane selects it, and puts it on screen in front of its group. The
+  others keep their order of selection. Reopening an open pane changes nothing.
+- It's no longer "at once" after you dock, select, drag, maximize, restore or close another open pane.
+  Nor is it after you resize, set a minimum, or add or remove a pane, if the closed pane could then
+  reopen behind an open tab or a maximized pane. Only `close` or `load` makes it "at once" again.
 - Reopening a pane that has no place yet gives the same layout as a drop at the right edge.
 - Docking, dragging, restoring, selecting another pane or removing that one ends a maximize, and so does
   a reopening that selects another. No other request does, apart from `load` or another `maximize`,
   though it has no effect while its pane is closed.
+- Maximizing a pane and then restoring leaves the panes as they were.
 - A preview has the frame that the drop gives, and is refused just when the drop is. Its `fits` says
   whether the window is at least that frame's `minimum`.
 - A request other than a load is refused just when a size is out of range, the pane to add exists
@@ -274,12 +275,12 @@ For every save, and any bytes at all:
   maximize, for the panes that the layout has. A split that's left with an empty side is dropped, and a
   pane that the save lacks counts as never opened. The window, thickness, panes and minimums are kept.
   Proportions come back in their lowest terms, which divide any length at the same pixel.
-- In a layout with the same window, thickness, panes and minimums, it also gives the same pane, or none,
-  as just closed.
+- If you save straight after closing a pane, reopening it straight after any load of that save is still
+  "at once", so it isn't selected. That holds in any window, unless the layout lacks a saved pane.
 - Any bytes are either refused, and nothing changes, or give a layout for which all of the above holds,
   and whose dividers all have new ids.
-- Loading and listing always end, never run out of stack by recursing, and never panic, unless the
-  count of dividers passes 2^63.
+- Loading and listing always end, and never run out of stack by recursing. Listing never panics, and nor
+  does loading while it reads and checks the bytes. For the step that then builds the tree, see below.
 - A save that's cut short, has any one byte changed, or has anything but line endings after it is
   refused as damaged.
 - Listing refuses just what loading does, with the same problem. It gives the panes that had a place, in
@@ -292,10 +293,13 @@ prove each one for every method that it covers, and fail if a method breaks it.
 
 ### Where the proofs stop
 - Proportions are proved of one split at a time, in the rectangle that it's given. No claim gives a
-  pane's size in pixels after a drop, or says how a shortage is shared out.
+  pane's size in pixels after a drop, or says how a shortage is shared out. A pane that's "on screen"
+  may have no pixels, if its minimum is 0 or the window is too small.
 - The claims are about calls that return. Three assumptions are checked at run time, and abort the
   process if they fail: every pane in the tree has been added, a pane is on screen once it's docked,
   and the minimums add up to less than 2^63. Running out of stack or memory isn't ruled out.
+- The step of a load that builds the tree is left out of the proof that loading never panics. Its indexes
+  are proved to be in range, and the one check that it has is that the count of dividers stays below 2^63.
 - A loaded layout is proved to hold what the saved one did, and not to answer each later request alike.
 - They're about the Stet source, and not the machine code or the C that passes values to it.
 
