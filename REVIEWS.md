@@ -39,3 +39,48 @@ ticket's cases do, with pane 4 on the left, and tabs 1, 2 and 3 on the right wit
 `load`'s `never panics except [rebuild_tree]` is there for the count of dividers, but excuses any panic
 that's written in that function. With `if steps.size == 7777 { panic("slip") }` added to a copy,
 `stet prove` still passed. The function has no such panic today.
+
+## 2027-01-07, at 1b3f7c5
+**One minor bug, which takes a very deep layout on a coroutine.** None in the layouts or the saves.
+This review looked where the last one didn't, again through the released C library.
+- The release before the last ticket, side by side, for 200,000 random steps. Every pane had the same
+  place and size. Each old save loaded alike, as did each new one of version 1 in the old release.
+- 125,000 states of three panes, breadth first, with each of 62 requests but no drags. A reopened pane
+  was in front unless it had just been closed, rule 3 held, and a loaded twin answered alike.
+- Threads that make their first calls together or read one layout, drops with dirty padding, a heap that
+  fails at each allocation, frames that outlive their layout, and a million steps with no growth in memory.
+- Saves that end at an unreadable page, 200,000 ids that differ only in their high bits, and loading
+  over and freeing a tree that's 300,000 deep in 128 KiB. Also the demo under eight sets of compiler flags.
+- The calls that walk the tree, in `dock_TRY`, with up to 9,000 panes on threads of 32 KiB to 1 MiB.
+  Each returned or gave `dock_OUT_OF_STACK`.
+
+### Bug: on a coroutine, `dock_TRY` doesn't stop a layout that's too deep
+- **Input.** In a window of 804 by 604, add panes 0 to 999, each 1 by 1, and reopen each in turn. Switch
+  to a stack of 128 KiB with `makecontext` and `swapcontext`, and there call
+  `dock_TRY(NULL, dock_Layout_frame(&layout))`.
+- **The right answer** is `dock_OUT_OF_STACK`, as on a thread with that much stack. README.md promises it
+  "for a layout that's too deep", with no exception, and it's the only protection that a host is offered.
+- **What it did.** With a guard page under the stack, the host died of SIGSEGV. With a stack from
+  `malloc`, it gave `dock_RETURNED`, and had changed about 50 KB of the host's memory below that stack.
+  700 panes fit, and 750 didn't. `stet doc C-API` says that only a thread's own stack is tested, but
+  README.md doesn't pass that on.
+
+### For the owner to decide
+These go on from the last review's seven. Cases 10 to 12 start as those do.
+
+8. **Closed panes count toward the depth, and README.md doesn't say so.** Keep one pane open, and add,
+   reopen, draw and close documents that each have a new id. No more than two panes are ever on screen,
+   but the stack runs out at about the 180th document with 128 KiB, and the 5,100th with 1 MiB.
+9. **README.md's host loses things that a copy of it would lose too.** It adds only the open documents,
+   so a closed one's place is gone from the file after one run. It overwrites a damaged save without a
+   word, even if an editor only added a space or a byte order mark. It drops any second line of the
+   file, and replaces a symbolic link rather than the file that it names.
+10. **A small pane can reopen with most of the window.** Dock 5 below the tabs, drag it to 100 high, and
+    close it. Dock 1, 2 and 3 into 4's group, and reopen 5. It's at 204, 0, 600, 604, and the four panes
+    in use go from the whole window to 200 wide. That follows from keeping its place as neighbors move.
+11. **Undoing two closes in reverse order changes the front tab.** Close 1, close 2, reopen 2 and
+    reopen 1. Now 1 is in front, and not 3. So a host that hides several panes and brings them back, as
+    for a "hide all panels" key, doesn't get rule 3. It has to save and load instead.
+12. **A reopening "at once" doesn't end a closed pane's maximize.** Maximize 2, close 2, close 4,
+    reopen 4, and reopen 2. Pane 2 is maximized, and hides 4. The ticket says that reopening 4 ends that
+    maximize, and ending it would have left the screen just as rule 3 asks.
