@@ -20,6 +20,13 @@ dist/test/saves 200000
 compile stops
 dist/test/stops
 
+compile coroutines
+dist/test/coroutines
+if ! sed -n '/^### Carrying on with/,/^## /p' README.md | grep -q coroutine; then
+  echo "README.md offers dock_TRY without saying that it doesn't guard a coroutine's stack" >&2
+  exit 1
+fi
+
 compile demo
 dist/test/demo > dist/test/demo.txt
 diff hosts/c/demo.txt dist/test/demo.txt

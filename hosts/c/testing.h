@@ -2,6 +2,8 @@
 #include <pthread.h>
 #include <stdio.h>
 #include <stdlib.h>
+#include <sys/mman.h>
+#include <ucontext.h>
 #include "dock.h"
 
 #define EXPECT(condition)                                             \
@@ -29,7 +31,7 @@ static inline dock_Layout new_layout(int64_t width, int64_t height) {
 }
 
 // Calls `run` on a thread that has this much stack, and waits for it.
-static void run_in_stack(size_t stack_bytes, void *(*run)(void *), void *argument) {
+static inline void run_in_stack(size_t stack_bytes, void *(*run)(void *), void *argument) {
   pthread_attr_t attributes;
   pthread_t thread;
   EXPECT(pthread_attr_init(&attributes) == 0);
@@ -37,4 +39,21 @@ static void run_in_stack(size_t stack_bytes, void *(*run)(void *), void *argumen
   EXPECT(pthread_create(&thread, &attributes, run, argument) == 0);
   EXPECT(pthread_join(thread, NULL) == 0);
   pthread_attr_destroy(&attributes);
+}
+
+// Calls `run` on a coroutine that has this much stack. Touching the memory on either side of that
+// stack kills the process. Each fence is wider than any one frame, so no call can step over it.
+static inline void run_on_coroutine(size_t stack_bytes, void (*run)(void)) {
+  const size_t fence = 1024 * 1024, size = fence + stack_bytes + fence;
+  char *memory = mmap(NULL, size, PROT_NONE, MAP_PRIVATE | MAP_ANONYMOUS, -1, 0);
+  EXPECT(memory != MAP_FAILED);
+  EXPECT(mprotect(memory + fence, stack_bytes, PROT_READ | PROT_WRITE) == 0);
+
+  ucontext_t caller, coroutine;
+  EXPECT(getcontext(&coroutine) == 0);
+  coroutine.uc_stack = (stack_t){.ss_sp = memory + fence, .ss_size = stack_bytes};
+  coroutine.uc_link = &caller;
+  makecontext(&coroutine, run, 0);
+  EXPECT(swapcontext(&caller, &coroutine) == 0);
+  EXPECT(munmap(memory, size) == 0);
 }
