@@ -14,6 +14,18 @@ compile tests
 dist/test/tests 51 128
 dist/test/tests 2501 1024
 
+# Each row of README.md's table of stacks is tested as it's written there.
+compile depths
+sed -n 's/^| \([0-9]*\) \([KM]iB\) | \([0-9,]*\) |$/\1 \2 \3/p' README.md | tr -d , > dist/test/limits
+if ! [ -s dist/test/limits ]; then
+  echo "README.md has no table of how many panes fit in a stack" >&2
+  exit 1
+fi
+while read -r size unit panes; do
+  if [ "$unit" = MiB ]; then size=$((size * 1024)); fi
+  dist/test/depths "$panes" "$size"
+done < dist/test/limits
+
 compile saves
 dist/test/saves 200000
 

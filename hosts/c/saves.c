@@ -55,15 +55,6 @@ static void test_a_save_from_a_large_stack_loads_in_a_small_one(void) {
   dock_drop_Text(&save);
 }
 
-static uint32_t crc32(const char *text, size_t size) {
-  uint32_t crc = ~0u;
-  for (size_t at = 0; at < size; at++) {
-    crc ^= (uint8_t)text[at];
-    for (int bit = 0; bit < 8; bit++) crc = crc >> 1 ^ (crc & 1 ? 0xedb88320 : 0);
-  }
-  return ~crc;
-}
-
 typedef enum { NESTED_ON_THE_LEFT, NESTED_ON_THE_RIGHT, ONE_LARGE_GROUP } Shape;
 
 // No layout could be this deep, so the save is written by hand, from the format in README.md.
