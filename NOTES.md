@@ -53,7 +53,8 @@ The owner has decided the first six.
   It's still a drop, so it succeeds, selects the pane and ends any maximize. A tab that's hidden
   behind a maximized pane counts as open.
 - An invalid `dock_Drop` isn't refused, and there's no limit on nesting. Such a drop, or a layout
-  that's too deep for the stack, aborts the host unless it makes the call in `dock_TRY`.
+  that's too deep for a thread's own stack, aborts the host unless it makes the call in `dock_TRY`.
+  Nothing guards any other stack, so README.md gives safe limits, in panes that have a place.
 - Resizing the window keeps each split's proportions, as far as the minimums allow. Shrinking it and
   growing it again changes nothing.
 - A drag never takes pixels from a pane that's short of them.

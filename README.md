@@ -80,10 +80,9 @@ Each of these follows `dock_Layout_`. The generated header, dist/c/dock.h, docum
 
 - A group's rectangle includes its tab strip, so count the strip in each pane's minimum.
 - Sizes go from 0 to 2^31 - 1. A bad size or id is refused with a `dock_Problem`.
-- The process aborts if a `dock_Drop` has an invalid `kind` or side, or if memory or stack runs out.
-  Splits nested 50 deep fit in a stack of 128 KiB, 2,500 in 1 MiB, and 20,000 in 8 MiB. With 96 KiB or
-  less, even two panes can be too many. A drop isn't refused for making the layout too deep.
-  To carry on instead, see `dock_TRY` below.
+- The process aborts if a `dock_Drop` has an invalid `kind` or side, or if memory or a thread's stack runs
+  out. To carry on instead, see `dock_TRY` below. **Nothing guards a coroutine's stack,** so there you
+  have to keep to the limits below.
 - A request takes time in proportion to the number of panes, and about a millisecond at most for 1,000.
 - Don't use a layout on one thread while another changes it.
 
@@ -98,10 +97,34 @@ There are two cases in which it doesn't select. To show the pane even then, call
   hidden again. It's at once if no other request came between, however long the user took, and even
   across a save and a load. NOTES.md says just which requests count.
 
+### How many panes fit in a stack
+There's no limit on nesting, so no request is refused for making a layout too deep for your stack. To be
+safe, count the layout's **panes that have a place, open or closed.** A pane gets one when it's first
+docked, reopened or loaded, and keeps it until you `remove` it or load a save that lacks it. Include any
+that the call would give a place, even in a preview. It's always safe to count all that you've added and
+not removed. With no more than these, every call fits, however the panes are arranged:
+
+| Stack | Panes that have a place |
+|-|-|
+| 128 KiB | 51 |
+| 1 MiB | 2,501 |
+| 8 MiB | 20,001 |
+
+- **Closing a pane doesn't lower the count.** If each new document gets a new id, `remove` those that
+  won't be reopened. Otherwise the stack can run out with only two panes on screen.
+- The table holds for threads and coroutines. It was measured on x86-64 Linux with next to none of the
+  stack in use, so add what your own functions take. With 96 KiB or less, even two panes can be too many.
+
 ### Carrying on with `dock_TRY`
 Inside `dock_TRY(heap, call)`, a call that would abort stops, and your program goes on. It gives
-`dock_PANICKED` for an invalid `dock_Drop`, `dock_OUT_OF_STACK` for a layout that's too deep, and
-`dock_RETURNED` if the call returned, which is the only time that there's a result.
+`dock_PANICKED` for an invalid `dock_Drop`, `dock_OUT_OF_STACK` for a layout that's too deep for the
+thread's own stack, and `dock_RETURNED` if the call returned, which is the only time that there's a result.
+
+**The guard doesn't work on any other stack,** such as that of a coroutine or a fiber (`makecontext`), or
+a signal handler's (`sigaltstack`). There, with or without `dock_TRY`, a layout that's too deep runs off
+the end. The process dies of a segmentation fault, or the call overwrites your memory and seems to
+succeed. So keep to the table above, or make the call from a thread's own stack. Even on that, the guard
+only covers the walk through the splits, so a call that starts with almost no stack left can crash.
 
 **A stop isn't a refusal. After a `dock` that stops, the layout can't be used.** In both cases, what
 you have left depends on the call, and on `heap`, which is NULL or points to a `dock_Heap`:
@@ -190,7 +213,7 @@ int main(void) {
   cut short, changed, followed by anything else or impossible with `dock_Problem_damaged_save`, and an
   intact one of a later version with `dock_Problem_later_version`.
 - Their time and memory follow the save's length, and neither recurses, however deep the save is. Later
-  requests, `save` included, need stack for the depth of the panes that you've added, as above.
+  requests, `save` included, need stack for the panes that then have a place, as above.
   A save of 1,000 panes has about 17 KB, and takes a millisecond or so to write or load.
 
 ### The format
@@ -319,9 +342,10 @@ and the fixed tests cover:
   apart from ending a pane's time as just closed, and that saving straight after a load gives the same text.
 - That the format is the one above, that line endings are ignored, and that old saves still load.
 
-test/hosts.sh tests the calls from C, and the depths that fit in 128 KiB and 1 MiB of stack. It runs
-hosts/c/stops.c, which shows the aborts, and each row of the table on `dock_TRY` for both invalid drops
-and deep layouts. That a `dock` with no heap loses its layout is the rule in dock_rt.h, which no test
+test/hosts.sh tests the calls from C. It makes each of them at each row of the table of stacks, on a thread
+and on a coroutine, and shows that a coroutine isn't guarded. It runs hosts/c/stops.c, which shows the
+aborts, and each row of the table on `dock_TRY` for both invalid drops and deep layouts.
+That a `dock` with no heap loses its layout is the rule in dock_rt.h, which no test
 can show, since it would have to use that layout. hosts/c/saves.c lists and loads saves that are 200,000
 splits deep in 256 KiB of stack. That their time and memory follow their length was measured by hand.
 
