@@ -43,6 +43,12 @@ expect_damage() {
   cmp -s default run/layout.txt || fail "didn't save as usual"
 }
 
+# Prints a save that begins with this text, in which printf's escapes work. gzip gives the checksum.
+seal() {
+  set -- "$1" $(printf "$1" | gzip | tail -c 8 | od -An -N4 -tx1)
+  printf "$1:$5$4$3$2.\n"
+}
+
 echo 'dock:1:1/2/h3,1:1,2:1,2::e5bf8ee0.' > default
 save='dock:1:1/2/100,101/v1,1/h1,3:1,2,100:1,2,101,100::cbb2c6d0.'
 
@@ -50,3 +56,55 @@ echo "$save" > given
 expect_same_save
 echo "$save " > given
 expect_damage
+
+# An intact save of the host's own panes comes back as it was, whichever of them are open.
+for first in '' ,1; do for second in '' ,2; do for third in '' ,100; do for fourth in '' ,199; do
+  open="$first$second$third$fourth"
+  for maximized in '' 199; do
+    seal "dock:1:1/199/2,100/v1,1/h1,3:${open#,}:199,2,100,1:$maximized" > given
+    expect_same_save
+  done
+done; done; done; done
+
+# A later version's file is left alone, whatever its body holds.
+for body in anything 'two\nlines' 'zero\0byte'; do
+  seal "dock:3:$body" > given
+  expect_same_save
+done
+
+# Any other file is kept: one that's cut short, has a byte changed, or has more before or after it.
+for at in $(seq 0 $((${#save} - 1))); do
+  echo "$save" | head -c "$at" > given
+  expect_damage
+  echo "$save" | sed "s/./#/$((at + 1))" > given
+  expect_damage
+done
+for format in '\357\273\277%s\n' '\n%s\n' '%s\nmy notes\n' '%s\n\0' '%s\0\n' '%s\n%100000s'; do
+  printf "$format" "$save" > given
+  expect_damage
+done
+
+# Keeping a damaged save doesn't cost one that was kept before.
+cp given earlier
+echo "$save " > given
+cp given run/layout.txt
+(cd run && ../host) 2> said
+is_kept given && is_kept earlier || fail "didn't keep both damaged saves"
+
+# With no file, it just saves.
+rm run/*
+(cd run && ../host) 2> said
+cmp -s default run/layout.txt && [ "$(ls -A run)" = layout.txt ] && ! [ -s said ] \
+  || fail "didn't just save when there was no file"
+
+# A damaged save that can't be moved isn't overwritten.
+cat > stuck.c <<'END'
+#include <string.h>
+int __real_rename(const char *from, const char *to);
+int __wrap_rename(const char *from, const char *to) {
+  return strcmp(from, "layout.txt") == 0 ? -1 : __real_rename(from, to);
+}
+END
+cc -O2 -Wl,--wrap=rename host.c stuck.c libdock.a -pthread -o host
+run_on_given
+cmp -s given run/layout.txt && grep -q damaged said || fail "lost a save that it couldn't move"
