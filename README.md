@@ -147,38 +147,63 @@ the dividers' thickness and ids, the minimums, or panes that were never opened. 
 save one and load another.
 
 This host loads at start, and saves at exit. `dock_saved_panes` needs no layout, and lists a save's
-panes in ascending order of id, so that the host can bring back its documents first.
+panes in ascending order of id, so that the host can bring back its documents first. It keeps a damaged
+file under another name, says so, and then saves as usual. It leaves a later version's file alone.
 ```c
 #include <errno.h>
 #include <stdio.h>
 #include <stdlib.h>
+#include <sys/stat.h>
+#include <unistd.h>
 #include "dock.h"
 
-// Returns whether the file may be overwritten.
+// Moves a damaged save to a name that no other file has, and returns whether that worked.
+static bool set_aside(const char *path) {
+  char kept[FILENAME_MAX];
+  snprintf(kept, sizeof kept, "%s.kept-XXXXXX", path);
+  int reserved = mkstemp(kept);
+  if (reserved >= 0) {
+    close(reserved);
+    if (rename(path, kept) == 0) {
+      fprintf(stderr, "%s: the save is damaged, so it's been kept as %s\n", path, kept);
+      return true;
+    }
+    unlink(kept);
+  }
+  fprintf(stderr, "%s: the save is damaged and can't be moved, so nothing will be saved\n", path);
+  return false;
+}
+
+// Returns whether a new save may be written there.
 static bool load_at_start(dock_Layout *layout, const char *path) {
   FILE *file = fopen(path, "rb");
   if (!file) return errno == ENOENT;
-  char *line = NULL;
-  size_t capacity = 0;
-  ssize_t size = getline(&line, &capacity, file);
-  bool may_overwrite = !ferror(file);
+  // It reads all of the file, since anything that it skipped would be lost at exit.
+  struct stat info;
+  uint8_t *bytes = fstat(fileno(file), &info) == 0 ? malloc(info.st_size + 1) : NULL;
+  dock_Bytes save = {bytes, bytes ? fread(bytes, 1, info.st_size + 1, file) : 0};
+  bool was_read = feof(file) && !ferror(file);
   fclose(file);
+  if (!was_read) {
+    free(bytes);
+    return false;
+  }
 
-  dock_Bytes save = {(const uint8_t *)line, size < 0 ? 0 : (size_t)size};
   dock_SavedPaneListOrProblem listed = dock_saved_panes(save);
-  if (listed.kind == dock_SavedPaneListOrProblem_ok) {
+  bool is_loadable = listed.kind == dock_SavedPaneListOrProblem_ok;
+  if (is_loadable) {
     for (size_t i = 0; i < listed.ok.size; i++) {
-      dock_SavedPane pane = listed.ok.data[i];
-      // Ids from 100 to 199 are this host's documents. Only add panes that you know.
-      if (pane.is_open && pane.id >= 100 && pane.id < 200) dock_Layout_add(layout, pane.id, 300, 200);
+      // Ids from 100 to 199 are this host's documents. Only add panes that you know, but add the
+      // closed ones too, or they lose their places.
+      int64_t id = listed.ok.data[i].id;
+      if (id >= 100 && id < 200) dock_Layout_add(layout, id, 300, 200);
     }
     dock_drop_SavedPaneList(&listed.ok);
     dock_Layout_load(layout, save);  // It accepts whatever the listing does.
-  } else if (listed.failed == dock_Problem_later_version) {
-    may_overwrite = false;
   }
-  free(line);
-  return may_overwrite;
+  free(bytes);
+  if (is_loadable) return true;
+  return listed.failed == dock_Problem_damaged_save && set_aside(path);
 }
 
 // It writes a draft first, so that a full disk doesn't cost the last save.
@@ -348,6 +373,7 @@ aborts, and each row of the table on `dock_TRY` for both invalid drops and deep 
 That a `dock` with no heap loses its layout is the rule in dock_rt.h, which no test
 can show, since it would have to use that layout. hosts/c/saves.c lists and loads saves that are 200,000
 splits deep in 256 KiB of stack. That their time and memory follow their length was measured by hand.
+test/sample_host.sh builds the host above that loads at start, and runs it on intact, damaged and later saves.
 
 ## Where things are
 | File | What it has |
