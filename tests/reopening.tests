@@ -162,3 +162,28 @@ test "after a resize, a pane that was closed behind a maximized one is shown" {
   layout.reopen(4)
   expect sketch(layout) == "[4] at 0,0 250x604; 1 2 [3] at 254,0 750x604"
 }
+
+test "a tab that was closed just before a save comes to the front after a load" {
+  var layout = three_tabs()
+  layout.close(2)
+  save = layout.save()
+  expect save == "dock:1:4/1,2,3/h1,3:1,3,4:1,2,3,4::05db70a1."
+  if each(true, false) {
+    layout.reopen(2)
+    expect sketch(layout) == with_tabs("1 2 [3]")
+  }
+
+  if each(true, false) { layout = layout_of([1, 2, 3, 4, 5]) }
+  layout.load(save)
+  layout.reopen(2)
+  expect sketch(layout) == with_tabs("1 [2] 3")
+}
+
+test "the pane that a save of version 2 names as just closed is like any other closed one" {
+  var layout = three_tabs()
+  layout.load("dock:2:4/1,2,3/h1,3:1,3,4:1,2,3,4:4:2:1ec656e0.")
+  expect layout.maximized_pane() == 4
+  expect layout.save() == "dock:1:4/1,2,3/h1,3:1,3,4:1,2,3,4:4:52625336."
+  layout.reopen(2)
+  expect layout.maximized_pane() is none and sketch(layout) == with_tabs("1 [2] 3")
+}
