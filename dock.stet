@@ -492,6 +492,7 @@ export fn Layout.frame(self) -> Frame {
 // `dock_drop_Text`.
 export fn Layout.save(self) -> Text {
   claim is_printable(result) and is_intact(result)
+  claim unseal(result) is some(sealed) and sealed.version == "1".bytes
   claim read_save(result) returns saved and @is_saved_as(saved)
 
   arrangement = capture(@tree, @panes, @maximized, @just_closed)
@@ -691,7 +692,7 @@ spec fn Layout.has_new_minimum(
 }
 
 // Whether `pane` is now the latest to be selected, and the others are in the order that they were.
-spec fn Layout.has_selected(self, before: Layout, pane: PaneId) -> Bool {
+pub spec fn Layout.has_selected(self, before: Layout, pane: PaneId) -> Bool {
   every id: PaneId {
     id == pane
       or selected_at(before.panes, id) == selected_at(@panes, id) < selected_at(@panes, pane)

@@ -27,6 +27,22 @@ pub fn reopening_shows_the_pane(before: Layout, pane: PaneId) -> Bool fails Prob
   layout.frame().groups.any(group => group.front == pane)
 }
 
+// After any load, that holds for every closed pane, whatever came before the load or the save.
+pub fn reopening_after_a_load_shows_the_pane(
+  before: Layout,
+  save: [u8],
+  pane: PaneId,
+) -> ProofOnly<Bool> fails Problem {
+  claim if succeeds { result }
+
+  var loaded = copy before
+  loaded.load(save)
+  var layout = copy loaded
+  layout.reopen(pane)
+  is_shown = layout.frame().groups.any(group => group.front == pane)
+  proof_only(loaded.is_open(pane) or is_shown and layout.has_selected(loaded, pane))
+}
+
 // **A first opening is a drop at the right edge,** whatever came before it.
 pub fn first_opening_matches_drop(before: Layout, pane: PaneId) -> ProofOnly<Bool> fails Problem {
   claim if before.was_never_opened(pane) { succeeds and result }
