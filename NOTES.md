@@ -1,14 +1,7 @@
 # Notes
 
 ## Open questions about the spec
-**Should a hidden pane be shown if it's closed and reopened at once?** The ticket "Show a pane when
-it's reopened" says that reopening selects, but SPEC.md and rule 3 promise the same layout back, and the
-ticket doesn't name them. So rule 3 wins there: a background tab, or a pane behind a maximized one, goes
-back out of sight, however long the user took. A host that calls `select` after `reopen` always shows it.
-
-Rule 10 carries that over to a save that's made straight after the close. So such a save names the pane,
-which takes version 2 of the format, and the last release refuses that as a later version. Its text also
-changes if a resize or the like then ends "at once". If rule 3 may give way, there's no need to write version 2.
+None.
 
 ## Rules that must always hold
 1. **No gaps and no overlaps.** While a pane is open, each pixel of the window belongs to exactly one
@@ -28,18 +21,20 @@ changes if a resize or the like then ends "at once". If rule 3 may give way, the
    pane still reopens just where it would have without that drop.
 10. **A save brings my layout back.** If I save, and load into a layout with the same window,
     thickness, panes and minimums, I get the same layout, and it answers every later request as the
-    original would, apart from the dividers' ids.
+    original would, apart from the dividers' ids, and that no pane can be reopened "at once".
 11. **No bytes can harm a layout.** Whatever I load, either it's refused and nothing changes, or I get
     a layout that keeps every other rule. No bytes abort the host, then or later, or take time or
     memory out of proportion to their length. The stack that's needed depends only on the panes that
     the host has added.
 12. **A save outlasts its release.** Every later release loads it.
 13. **A reopened pane is shown.** When I turn from my work to reopen a pane, I can see it. If I've done
-    nothing since I closed it, rule 3 applies instead.
+    nothing since I closed it, rule 3 applies instead. After any load, a closed pane that I reopen is
+    selected and shown.
 14. **Showing a pane doesn't move it.** It reopens in the same place whether or not it's selected.
 
 ## Other rules that a user would notice
-The owner has decided the first six.
+The owner has decided the first seven.
+- A hidden pane that's closed and reopened at once is hidden again, however long the user took.
 - "Large enough" means large enough for the panes as they are arranged, dividers included. The library
   never rearranges panes to make them fit, and it allows a drop that needs a larger window. It reports
   the size that's needed.
@@ -70,7 +65,7 @@ The owner has decided the first six.
   reopening a closed one, even for the first time, unless that's at once. Loading selects nothing.
 - A pane is reopened "at once" if no request has come since the one that closed it. Calls that only
   read, such as `save`, don't count, and nor do refusals, closing a closed pane or reopening an open one.
-  So only the latest close can be undone.
+  So only the latest close can be undone. A load that succeeds always counts.
 - Resizing, setting a minimum, or adding or removing a pane that was never opened counts there only if
   the closed pane's group has an open tab or there's a maximize. Otherwise nothing can hide the pane, so
   it just keeps its turn in the order of selections, and those requests make no difference to a save.
@@ -86,15 +81,14 @@ The owner has decided the first six.
 - A save has each pane's place, each split's exact proportions, which panes are open, the order in
   which they were selected, and any maximize, even of a closed pane. The window, the dividers'
   thickness and ids, the minimums and panes that were never opened make no difference to its text.
-  So 300 to 500 pixels and 600 to 1,000 are saved alike. It also names a pane that has just been closed,
-  for as long as reopening that would be "at once".
+  So 300 to 500 pixels and 600 to 1,000 are saved alike. Nor does it say which pane was just closed.
 - Loading replaces the whole arrangement, and keeps the layout's window, thickness, panes and minimums.
   A window that's too small is no reason to refuse, and nor is a save with no panes.
 - A saved pane that the layout lacks is left out, as if it had been removed before saving. A pane that
   the save lacks is as if it had just been added.
 - Every loaded divider gets an id that the layout has never used, so a drag that was under way is refused.
-- Saving straight after a load gives the same text, if no pane was left out. So any other spelling of
-  a save, such as `04` for `4`, is damaged even if its checksum is right.
+- Saving straight after a load of version 1 gives the same text, if no pane was left out. Any other
+  spelling of a save, such as `04` for `4`, is damaged even if its checksum is right.
 - Any run of carriage returns and line feeds after a save is ignored. A save that's cut short, has a
   byte changed or has anything else after it is damaged.
 - A save is impossible, and so damaged, if it breaks a rule of the format in README.md, even for a pane

@@ -94,8 +94,8 @@ while maximized reopens maximized, if nothing has ended that since.
 There are two cases in which it doesn't select. To show the pane even then, call `select` next.
 - A pane that's open already stays as it is, even if it's behind another.
 - Closing a pane and reopening it **at once** gives the same layout back, so one that was hidden is
-  hidden again. It's at once if no other request came between, however long the user took, and even
-  across a save and a load. NOTES.md says just which requests count.
+  hidden again. It's at once if no other request came between, however long the user took. A load ends
+  it, so after one, any closed pane is shown when it's reopened. NOTES.md says just which requests count.
 
 ### How many panes fit in a stack
 There's no limit on nesting, so no request is refused for making a layout too deep for your stack. To be
@@ -142,9 +142,9 @@ Other calls, such as `frame`, can run out of stack too, and need a `dock_TRY` of
 
 ## Save it, and load it again
 A save has each pane's place, open or closed, each split's exact proportions, the order in which the
-panes were selected, any maximize, and any pane that has just been closed. It has nothing of the window,
-the dividers' thickness and ids, the minimums, or panes that were never opened. To switch workspaces,
-save one and load another.
+panes were selected, and any maximize. It has nothing of the window, the dividers' thickness and ids,
+the minimums, panes that were never opened, or which pane was just closed. To switch workspaces, save one
+and load another.
 
 This host loads at start, and saves at exit. `dock_saved_panes` needs no layout, and lists a save's
 panes in ascending order of id, so that the host can bring back its documents first. It keeps a damaged
@@ -252,12 +252,12 @@ Panes 2 and 5 are closed.
 
 | Field | What it holds |
 |-|-|
-| The version | 2 if a pane has just been closed, and otherwise 1. A later version is any greater whole number. A release that only knows version 1 refuses version 2 as a later one. |
+| The version | 1 in every new save. An earlier release wrote 2 if a pane had just been closed. That still loads, and saving again gives version 1. A later version is any whole number above 2. |
 | STEPS | The groups and splits, separated by `/`, or nothing if no pane has a place. A group is its tabs' ids in order, open or closed. A split comes after the steps of its left or top side and then those of the other. It's `h` for side by side or `v` for one above the other, and then the two sides' shares. |
 | OPEN | The open panes, in ascending order. |
 | SELECTED | The panes that have been selected, including by docking or reopening, with the latest last. |
 | MAXIMIZED | The maximized pane, even if it's closed, or nothing. |
-| JUST_CLOSED | The closed pane that would be reopened at once, if that were the next request. It's never empty. |
+| JUST_CLOSED | One closed pane, which loads like any other. It's never empty. |
 | CHECKSUM | The CRC-32, as in gzip, of all that comes before this field's colon, as eight lowercase hex digits. |
 
 Numbers are decimal, with no `+`, no leading zero and no `-0`, and a list of them is separated by commas.
@@ -304,7 +304,7 @@ For every layout, and every window size:
   others keep their order of selection. Reopening an open pane changes nothing.
 - It's no longer "at once" after you dock, select, drag, maximize, restore or close another open pane.
   Nor is it after you resize, set a minimum, or add or remove a pane, if the closed pane could then
-  reopen behind an open tab or a maximized pane. Only `close` or `load` makes it "at once" again.
+  reopen behind an open tab or a maximized pane. Only `close` makes it "at once" again.
 - Reopening a pane that has no place yet gives the same layout as a drop at the right edge.
 - Docking, dragging, restoring, selecting another pane or removing that one ends a maximize, and so does
   a reopening that selects another. No other request does, apart from `load` or another `maximize`,
@@ -318,13 +318,14 @@ For every layout, and every window size:
 - No index or sum goes out of range, apart from counts such as the number of requests so far.
 
 For every save, and any bytes at all:
-- A save is printable ASCII with no spaces, and every layout accepts it.
+- A save is of version 1, and is printable ASCII with no spaces. Every layout accepts it, and any other
+  possible arrangement that's written in version 1 or 2.
 - Loading it gives the saved groups, tabs, splits, proportions, open panes, order of selections and
   maximize, for the panes that the layout has. A split that's left with an empty side is dropped, and a
   pane that the save lacks counts as never opened. The window, thickness, panes and minimums are kept.
   Proportions come back in their lowest terms, which divide any length at the same pixel.
-- If you save straight after closing a pane, reopening it straight after any load of that save is still
-  "at once", so it isn't selected. That holds in any window, unless the layout lacks a saved pane.
+- A load that succeeds ends "at once". So any closed pane that's then reopened is selected, and is on
+  screen in front of its group.
 - Any bytes are either refused, and nothing changes, or give a layout for which all of the above holds,
   and whose dividers all have new ids.
 - Loading and listing always end, and never run out of stack by recursing. Listing never panics, and nor
@@ -361,10 +362,10 @@ and the fixed tests cover:
 - That selecting a pane moves no rectangle.
 - That a pane is in front when it's reopened after any other request, such as a resize or another reopening.
 - Which `dock_Problem` any other refusal gives, and that a later version has its own.
-- That a loaded layout answers later requests as the saved one does, and that a pane which is left out
-  is as if it had been removed.
+- That a loaded layout answers later requests as the saved one does, apart from "at once", and that a
+  pane which is left out is as if it had been removed.
 - That the window, thickness, dividers' ids, minimums and unopened panes make no difference to a save,
-  apart from ending a pane's time as just closed, and that saving straight after a load gives the same text.
+  and that saving straight after a load gives the same text, in version 1.
 - That the format is the one above, that line endings are ignored, and that old saves still load.
 
 test/hosts.sh tests the calls from C. It makes each of them at each row of the table of stacks, on a thread

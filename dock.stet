@@ -135,10 +135,8 @@ pub type Layout {
     @maximized == old @maximized
   }
 
-  // Only a close, or a save that was made after one, makes a pane count as just closed.
-  claim every method except [close, load] {
-    @just_closed is none or @just_closed == old @just_closed
-  }
+  // Only a close makes a pane count as just closed.
+  claim every method except [close] { @just_closed is none or @just_closed == old @just_closed }
 
 // Makes a layout that has no panes yet.
 export fn Layout.new(width: Int, height: Int, divider_thickness: Int) -> Layout fails Problem {
@@ -495,7 +493,7 @@ export fn Layout.save(self) -> Text {
   claim unseal(result) is some(sealed) and sealed.version == "1".bytes
   claim read_save(result) returns saved and @is_saved_as(saved)
 
-  arrangement = capture(@tree, @panes, @maximized, @just_closed)
+  arrangement = capture(@tree, @panes, @maximized)
   prove every id: PaneId { arrangement.status_of(id) == @status_of(id) }
   prove every id: PaneId {
     arrangement.selected.has(id) == (selected_at(@panes, id) > 0)
@@ -507,9 +505,10 @@ export fn Layout.save(self) -> Text {
 
 // Replaces the whole arrangement with a save's, and keeps the window, the panes and their minimums.
 // A saved pane that the layout lacks is left out, and one that the save lacks is as if it had just
-// been added. Every divider gets a new id. `save` may be any bytes at all.
+// been added. Every divider gets a new id, and any closed pane is shown when it's reopened. `save`
+// may be any bytes at all.
 export fn Layout.load(edit self, save: [u8]) fails Problem {
-  claim if fails { identical(self, old self) }
+  claim if fails { identical(self, old self) } else { @just_closed is none }
 
   // No divider has an id that the host may have kept.
   claim if succeeds {
@@ -535,12 +534,7 @@ export fn Layout.load(edit self, save: [u8]) fails Problem {
 
   @selections = arrangement.selected.size
   @maximized = if arrangement.maximized is some(pane) and @panes.has(pane) { pane } else { none }
-
-  // A pane that's left out counts as removed since the close.
-  @just_closed = arrangement.just_closed
-  if @just_closed is not none and tabs_of(arrangement.steps).any(tab => not @panes.has(tab)) {
-    @just_closed = none
-  }
+  @just_closed = none
 }
 
 // Returns the panes that a save places, in ascending order of id, or refuses as `load` would. Free
@@ -608,7 +602,6 @@ spec fn Layout.is_saved_as(self, arrangement: Arrangement) -> Bool {
         == (selected_at(@panes, one) < selected_at(@panes, other))
     })
     and arrangement.maximized == @maximized
-    and arrangement.just_closed == @just_closed
 }
 
 // Whether the layout is what an arrangement gives for its panes.
@@ -618,12 +611,7 @@ spec fn Layout.has_loaded(self, arrangement: Arrangement) -> Bool {
       state.status == arrangement.status_of(id)
         and state.selected_at == turn_of(arrangement.selected, id)
     })
-    and @maximized == (if arrangement.maximized is some(id) and @panes.has(id) { id } else { none })
-    and (if every id in tabs_of(arrangement.steps) { @panes.has(id) } {
-      @just_closed == arrangement.just_closed
-    } else {
-      @just_closed is none
-    })
+    and @maximized == if arrangement.maximized is some(id) and @panes.has(id) { id } else { none }
 }
 
 // Whether these are just the panes that have a place, each with whether it's open.
@@ -639,11 +627,6 @@ pub spec fn Layout.is_arranged_as(self, saved: Layout) -> Bool {
     and (every id, state in @panes { state.status == saved.status_of(id) })
     and @has_selections_of(saved)
     and @maximized == if saved.maximized is some(id) and @panes.has(id) { id } else { none }
-}
-
-// Whether the same pane has just been closed, or none has in either.
-pub spec fn Layout.has_last_close_of(self, other: Layout) -> Bool {
-  @just_closed == other.just_closed
 }
 
 // Whether the same panes have been selected, in the same order.

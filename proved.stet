@@ -4,7 +4,9 @@
 import ./dock { Layout, Problem, saved_panes }
 import ./layout/pane { PaneId }
 import ./layout/tree { Beside, Drop, Side }
-import ./save/envelope { addition_is_noticed, change_is_noticed, cut_is_noticed }
+import ./save/arrangement { Arrangement }
+import ./save/body { version_of, write_body }
+import ./save/envelope { addition_is_noticed, change_is_noticed, cut_is_noticed, seal }
 
 // **Closing is safe.** All of the layout is as it was, and not just what's on screen. A pane that
 // was closed before this one can no longer be reopened "at once", since these requests came
@@ -39,7 +41,7 @@ pub fn reopening_after_a_load_shows_the_pane(
   loaded.load(save)
   var layout = copy loaded
   layout.reopen(pane)
-  is_shown = layout.frame().groups.any(group => group.front == pane)
+  is_shown = reopening_shows_the_pane(loaded, pane)
   proof_only(loaded.is_open(pane) or is_shown and layout.has_selected(loaded, pane))
 }
 
@@ -117,14 +119,12 @@ pub fn loading_undoes_saving(saved: Layout, before: Layout) -> ProofOnly<Bool> f
   )
 }
 
-// A pane that would have been reopened "at once" still is after a save and a load, and no other.
-pub fn loading_keeps_the_last_close(saved: Layout, before: Layout) -> ProofOnly<Bool>
-    fails Problem {
-  claim if before.has_setup_of(saved) { succeeds and result }
+// **A save outlasts its release.** Any possible arrangement loads, in either version of the format.
+pub fn every_version_loads(saved: Arrangement, before: Layout) fails Problem {
+  claim if saved.is_possible() { succeeds }
 
   var layout = copy before
-  layout.load(saved.save())
-  proof_only(layout.has_last_close_of(saved))
+  layout.load(seal(version_of(saved), write_body(saved)))
 }
 
 // A listing has the panes that had a place when the layout was saved.

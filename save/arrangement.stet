@@ -17,7 +17,7 @@ pub data Arrangement {
   selected: List<PaneId>,
   // It may be closed.
   maximized: PaneId?,
-  // Reopening this pane would only undo its closing.
+  // Only version 2 has this, which an earlier release wrote. It's checked, and then ignored.
   just_closed: PaneId? = none,
 }
 

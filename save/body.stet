@@ -1,5 +1,5 @@
 // The body of a save, which is `STEPS:OPEN:SELECTED:MAXIMIZED` in version 1. Version 2 adds
-// `:JUST_CLOSED`. README.md describes them.
+// `:JUST_CLOSED`, and is no longer saved. README.md describes them.
 
 part proofs/spelling
 

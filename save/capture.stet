@@ -5,13 +5,12 @@ import /layout/tree { Tree, is_tidy, places }
 import ./arrangement { Arrangement, Cut, Step, tabs_of, times_placed, turn_of }
 import ./outline { outline, outline_from, steps_give_the_tree, steps_of, with_only }
 
-pub fn capture(tree: Tree, panes: Panes, maximized: PaneId?, just_closed: PaneId?) -> Arrangement {
+pub fn capture(tree: Tree, panes: Panes, maximized: PaneId?) -> Arrangement {
   proved require is_tidy(tree)
   proved require every id: PaneId { places(tree, id) <= 1 }
   proved require if maximized is some(id) { places(tree, id) > 0 }
-  proved require if just_closed is some(id) { places(tree, id) > 0 and not is_open(panes, id) }
 
-  claim result.is_possible() and result.maximized == maximized and result.just_closed == just_closed
+  claim result.is_possible() and result.maximized == maximized and result.just_closed is none
   claim every id: PaneId { times_placed(result.steps, id) == places(tree, id) }
   claim every kept: Panes {
     outline_from(result.steps, kept) == outline(with_only(tree, kept))
@@ -39,7 +38,6 @@ pub fn capture(tree: Tree, panes: Panes, maximized: PaneId?, just_closed: PaneId
     open: open_of(placed, panes),
     selected: selected_of(placed, panes),
     maximized,
-    just_closed,
   }
 }
 

@@ -28,7 +28,7 @@ pub type Model {
   // The latest is last.
   selections: List<Int> = [],
   // Reopening this pane now would be "at once".
-  just_closed: Int? = none,
+  pub just_closed: Int? = none,
 }
 
 pub fn Model.new(window: Rect, thickness: Int, minimums: [Extent]) -> Model {
@@ -83,6 +83,7 @@ pub fn Model.remove(edit self, pane: Int) {
 // Takes the arrangement of a model that was saved, and keeps the window and the minimums.
 pub fn Model.load(edit self, saved: Model) {
   self = Model { ..saved, window: @window, thickness: @thickness, minimums: @minimums }
+  @just_closed = none
 }
 
 pub fn Model.dock(edit self, pane: Int, drop: Drop) {

@@ -43,6 +43,7 @@ test "version 1: the extreme ids, an open maximize, and a side that has no share
 
 test "version 2: a background tab that was just closed" {
   var layout = restarted("dock:2:4/1,2,3/h1,3:1,3,4:1,2,3,4::2:58965d3a.")
+  expect sketch(layout) == "[4] at 0,0 200x604; 1 [3] at 204,0 600x604"
   layout.reopen(2)
-  expect sketch(layout) == "[4] at 0,0 200x604; 1 2 [3] at 204,0 600x604"
+  expect sketch(layout) == "[4] at 0,0 200x604; 1 [2] 3 at 204,0 600x604"
 }

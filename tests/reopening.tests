@@ -102,14 +102,14 @@ test "a pane whose place came from a save is shown, and loading reopens nothing"
   expect layout.maximized_pane() is none and sketch(layout) == with_tabs("1 [2] 3")
 }
 
-test "a pane that's closed and reopened at once is as it was, even if hidden, or across a save" {
+test "a pane that's closed and reopened at once is as it was, even if hidden or saved between" {
   var before = three_tabs()
   if each(true, false) { before.maximize(each(2, 4)) }
   pane = each(1..=4)
 
   var layout = copy before
   layout.close(pane)
-  if each(true, false) { layout = restarted(layout) }
+  if each(true, false) { _ = layout.save() }
   layout.reopen(pane)
   expect sketch(layout) == sketch(before) and layout.save() == before.save()
 }
@@ -130,7 +130,7 @@ test "it's still at once after refusals, a preview, and closing or reopening tha
 test "after any other request, a tab that was closed in the background reopens in front" {
   var layout = three_tabs()
   layout.close(2)
-  match each(0..12) {
+  match each(0..13) {
     0 => layout.resize(1004, 604)
     1 => layout.add(6, 100, 100)
     2 => layout.set_minimum(1, 50, 50)
@@ -142,8 +142,8 @@ test "after any other request, a tab that was closed in the background reopens i
     8 => layout.maximize(4)
     9 => layout.restore()
     10 => layout.drag(layout.frame().dividers[0].id, 300)
+    11 => layout.load(layout.save())
     else => {
-      // Leaving a pane out of a load is like removing it.
       save = layout.save()
       layout = layout_of([1, 2, 3])
       layout.load(save)

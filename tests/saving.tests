@@ -33,7 +33,8 @@ fn arranged(take layout: Layout, position: Int) -> Layout {
 fn original() -> Layout { arranged(new_layout(), 300) }
 
 // These were written by hand, with checksums from zlib.
-const original_save = "dock:2:4/1,2,3/5/v1,1/h3,5:1,3,4:3,4,5,1,2::5:ec213642."
+const original_save = "dock:1:4/1,2,3/5/v1,1/h3,5:1,3,4:3,4,5,1,2::5ef7fa1b."
+const original_in_version_2 = "dock:2:4/1,2,3/5/v1,1/h3,5:1,3,4:3,4,5,1,2::5:ec213642."
 const empty_save = "dock:1:::::03e6f7fb."
 const later_save = "dock:3:anything:abb416cb."
 
@@ -61,10 +62,11 @@ test "the window, the minimums and panes that were never open make no difference
   expect layout.save() == original_save
 }
 
-test "a save is of version 1 once the user has done something since the last close" {
+test "whether a pane has just been closed makes no difference to a save" {
   var layout = original()
+  layout.maximize(1)
   layout.restore()
-  expect layout.save() == "dock:1:4/1,2,3/5/v1,1/h3,5:1,3,4:3,4,5,1,2::5ef7fa1b."
+  expect layout.save() == original_save
 }
 
 test "the same proportions are saved alike, whatever window they were dragged in" {
@@ -80,14 +82,16 @@ test "the dividers' ids and the number of selections make no difference to a sav
 }
 
 test "a listing has each pane that has a place, in ascending order" {
-  listed = saved_panes(original_save).map(pane => (pane.id, pane.is_open))
+  save = each(original_save, original_in_version_2)
+  listed = saved_panes(save).map(pane => (pane.id, pane.is_open))
   expect listed == [(1, true), (2, false), (3, true), (4, true), (5, false)]
   expect saved_panes(empty_save).is_empty()
 }
 
 test "a listing tells a later version from damage" {
   expect saved_panes(later_save) fails :later_version
-  expect saved_panes(original_save.replace("dock:2", "dock:3")) fails :damaged_save
+  expect saved_panes(original_save.replace("dock:1", "dock:3")) fails :damaged_save
+  expect saved_panes(original_in_version_2.replace("dock:2", "dock:3")) fails :damaged_save
 }
 
 fn loaded(take layout: Layout, save: Str) -> Layout {
@@ -96,7 +100,7 @@ fn loaded(take layout: Layout, save: Str) -> Layout {
 }
 
 test "closed panes reopen where they were, whatever order the panes were added in" {
-  var layout = loaded(layout_of([5, 4, 3, 2, 1]), original_save)
+  var layout = loaded(layout_of([5, 4, 3, 2, 1]), each(original_save, original_in_version_2))
   expect sketch(layout) == original_sketch and layout.save() == original_save
   layout.reopen(2)
   layout.reopen(5)
@@ -186,18 +190,20 @@ fn expect_refusal(edit layout: Layout, bytes: [u8], problem: Problem) {
 
 test "a save that's cut short, doubled or of a later version is refused" {
   var layout = original()
-  for size in 0..original_save.size {
-    expect_refusal(edit layout, original_save.bytes[..size], :damaged_save)
+  save = each(original_save, original_in_version_2)
+  for size in 0..save.size {
+    expect_refusal(edit layout, save.bytes[..size], :damaged_save)
   }
 
-  expect_refusal(edit layout, original_save + original_save, :damaged_save)
+  expect_refusal(edit layout, save + save, :damaged_save)
   expect_refusal(edit layout, later_save, :later_version)
 }
 
 test "a save with any one byte changed is refused" {
   var layout = original()
-  for at, byte in original_save.bytes {
-    var bytes = copy original_save.bytes
+  save = each(original_save, original_in_version_2)
+  for at, byte in save.bytes {
+    var bytes = copy save.bytes
     for other in 0..=255 {
       bytes[at] = u8(other)
       if other != byte { expect_refusal(edit layout, bytes, :damaged_save) }
@@ -218,7 +224,7 @@ test "a save is of version 2 just if it names a pane that was just closed" {
 }
 
 test "a line ending after a save is ignored" {
-  text = original_save + each("\n", "\r\n")
+  text = each(original_save, original_in_version_2) + each("\n", "\r\n")
   expect loaded(new_layout(), text).save() == original_save
   expect saved_panes(text) == saved_panes(original_save)
 }
@@ -236,11 +242,16 @@ test "a forged save is refused, or gives a layout that works" (seed: u64) {
       if rng.below(2) == 0 { body.insert(at, alphabet[rng.below(alphabet.size)]) }
     }
 
-    check_forgery(seal(version, body.utf8_lossy()))
+    // Saving again leaves out the last field of version 2.
+    text = body.utf8_lossy()
+    check_forgery(
+      seal(version, text),
+      seal("1", if version == "2" { text.cut_last(':').0 } else { text }),
+    )
   }
 }
 
-fn check_forgery(save: Str) {
+fn check_forgery(save: Str, saved_again: Str) {
   listed = saved_panes(save) catch _ {
     var layout = original()
     return expect_refusal(edit layout, save, :damaged_save)
@@ -248,7 +259,7 @@ fn check_forgery(save: Str) {
 
   ids = listed.map(pane => pane.id)
   var layout = loaded(layout_of(ids), save)
-  expect layout.save() == save
+  expect layout.save() == saved_again
   expect listed.all(pane => layout.is_open(pane.id) == pane.is_open)
 
   for id in ids { layout.reopen(id) }
