@@ -187,3 +187,47 @@ test "the pane that a save of version 2 names as just closed is like any other c
   layout.reopen(2)
   expect layout.maximized_pane() is none and sketch(layout) == with_tabs("1 [2] 3")
 }
+
+test "it's still at once after a resize, a minimum or a restore that changes nothing" {
+  var layout = three_tabs()
+  layout.close(2)
+  layout.resize(804, 604)
+  layout.set_minimum(1, 100, 100)
+  layout.restore()
+  expect layout.load("junk") fails :damaged_save
+  layout.reopen(2)
+  expect sketch(layout) == with_tabs("1 2 [3]")
+  expect layout.save() == "dock:1:4/1,2,3/h1,3:1,2,3,4:1,2,3,4::8d6e0406."
+}
+
+test "it's no longer at once after a resize, even if another undoes that" {
+  var layout = three_tabs()
+  layout.close(2)
+  layout.resize(1004, 604)
+  layout.resize(804, 604)
+  layout.reopen(2)
+  expect sketch(layout) == with_tabs("1 [2] 3")
+}
+
+test "a new size counts even for a pane that has nothing to reopen behind" {
+  (width, save) = each(
+    (1004, "dock:1:4/1,2,3/h1,3:1,2,3,4:2,3,1,4::62b418cb."),
+    (804, "dock:1:4/1,2,3/h1,3:1,2,3,4:2,3,4,1::281d1cbc."),
+  )
+
+  var layout = three_tabs()
+  layout.select(1)
+  layout.close(4)
+  layout.resize(width, 604)
+  layout.reopen(4)
+  expect layout.save() == save
+}
+
+test "a restore counts if it ends a closed pane's maximize" {
+  var layout = three_tabs()
+  layout.maximize(2)
+  layout.close(2)
+  layout.restore()
+  layout.reopen(2)
+  expect layout.maximized_pane() is none and sketch(layout) == with_tabs("1 [2] 3")
+}
