@@ -158,7 +158,9 @@ export fn Layout.resize(edit self, width: Int, height: Int) fails Problem {
 
   // Nothing else changes, so a window that's shrunk and grown again looks as it did.
   claim identical(self, Layout { ..old self, window: @window, just_closed: @just_closed })
-  claim if succeeds { @cannot_hide_just_closed() }
+  claim if succeeds {
+    @just_closed == if (old self).has_window(width, height) { old @just_closed } else { none }
+  }
 
   @window = window_of(width, height)
   @note_setup_change()
@@ -170,7 +172,7 @@ export fn Layout.add(edit self, pane: PaneId, min_width: Int, min_height: Int) f
   claim if fails { identical(self, old self) }
   claim identical(self, Layout { ..old self, panes: @panes, just_closed: @just_closed })
   claim if succeeds { @has_new_minimum(old self, pane, min_width, min_height) }
-  claim if succeeds { @cannot_hide_just_closed() }
+  claim if succeeds { @just_closed is none }
   claim if succeeds {
     every id: PaneId {
       @was_never_opened(id) == (id == pane or (old self).was_never_opened(id))
@@ -189,7 +191,7 @@ export fn Layout.remove(edit self, pane: PaneId) fails Problem {
   claim fails == not (old @panes).has(pane)
   claim if fails { identical(self, old self) }
   claim not @panes.has(pane)
-  claim if succeeds { @cannot_hide_just_closed() }
+  claim if succeeds { @just_closed is none }
   claim keeps_places(@tree, old @tree, pane)
   claim every id: PaneId {
     id == pane or identical(@panes.get(id), (old @panes).get(id))
@@ -211,8 +213,12 @@ export fn Layout.set_minimum(edit self, pane: PaneId, width: Int, height: Int) f
   claim succeeds == (is_size(width) and is_size(height) and (old @panes).has(pane))
   claim if fails { identical(self, old self) }
   claim if succeeds { @has_new_minimum(old self, pane, width, height) }
-  claim if succeeds { @cannot_hide_just_closed() }
   claim identical(self, Layout { ..old self, panes: @panes, just_closed: @just_closed })
+  claim if (old self).has_minimum(pane, width, height) {
+    identical(self, old self)
+  } else {
+    fails or @just_closed is none
+  }
 
   minimum = Extent { width: pixels(width), height: pixels(height) }
   edit state = @panes.get(pane) else fail :unknown_pane
@@ -353,7 +359,8 @@ export fn Layout.maximize(edit self, pane: PaneId) fails Problem {
 
 // Shows all of the open panes again, after `maximize`.
 export fn Layout.restore(edit self) {
-  claim identical(self, Layout { ..old self, maximized: none, just_closed: none })
+  claim identical(self, Layout { ..old self, maximized: none, just_closed: @just_closed })
+  claim @just_closed == if (old self).has_maximize() { none } else { old @just_closed }
 
   @maximized = none
   @just_closed = none
@@ -654,11 +661,18 @@ pub spec fn Layout.has_outline_of(self, other: Layout) -> Bool {
 
 spec fn is_size(size: Int) -> Bool { 0 <= size <= max_pixels }
 
-spec fn Layout.has_window(self, width: Int, height: Int) -> Bool {
+pub spec fn Layout.has_window(self, width: Int, height: Int) -> Bool {
   @window.x == 0 and @window.y == 0 and @window.width == width and @window.height == height
 }
 
 spec fn Layout.pane_minimum(self, pane: PaneId) -> Extent? { @panes.get(pane)?.minimum }
+
+pub spec fn Layout.has_minimum(self, pane: PaneId, width: Int, height: Int) -> Bool {
+  @pane_minimum(pane) is some(minimum) and minimum.width == width and minimum.height == height
+}
+
+// Whether a pane is maximized, even one that's closed.
+pub spec fn Layout.has_maximize(self) -> Bool { @maximized is not none }
 
 // Whether `pane` has the given minimum, and every other has what it had in `before`.
 spec fn Layout.has_new_minimum(
@@ -668,9 +682,7 @@ spec fn Layout.has_new_minimum(
   width: Int,
   height: Int,
 ) -> Bool {
-  @pane_minimum(pane) is some(minimum)
-    and minimum.width == width
-    and minimum.height == height
+  @has_minimum(pane, width, height)
     and every id: PaneId { id == pane or @pane_minimum(id) == before.pane_minimum(id) }
 }
 
@@ -680,12 +692,6 @@ pub spec fn Layout.has_selected(self, before: Layout, pane: PaneId) -> Bool {
     id == pane
       or selected_at(before.panes, id) == selected_at(@panes, id) < selected_at(@panes, pane)
   }
-}
-
-// Whether a pane that still counts as just closed has no open tab or maximize to reopen behind.
-spec fn Layout.cannot_hide_just_closed(self) -> Bool {
-  pane = @just_closed else return true
-  @maximized is none and is_lone_tab(@tree, pane, @panes)
 }
 
 spec fn Layout.should_show(self, pane: PaneId) -> Bool {

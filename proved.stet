@@ -3,7 +3,7 @@
 
 import ./dock { Layout, Problem, saved_panes }
 import ./layout/pane { PaneId }
-import ./layout/tree { Beside, Drop, Side }
+import ./layout/tree { Beside, DividerId, Drop, Side }
 import ./save/arrangement { Arrangement }
 import ./save/body { version_of, write_body }
 import ./save/envelope { addition_is_noticed, change_is_noticed, cut_is_noticed, seal }
@@ -18,6 +18,77 @@ pub fn reopening_undoes_closing(before: Layout, pane: PaneId) -> ProofOnly<Bool>
   layout.close(pane)
   layout.reopen(pane)
   proof_only(layout.is_back_to(before))
+}
+
+// That still holds after any number of requests that don't count. So the order of selections is as
+// it was too.
+pub fn reopening_at_once_undoes_closing(
+  before: Layout,
+  pane: PaneId,
+  between: [Request],
+) -> ProofOnly<Bool> fails Problem {
+  claim if before.is_open(pane) { succeeds and result }
+
+  var layout = copy before
+  layout.close(pane)
+  spec closed = layout
+  spec var has_counted = false
+  for request in between {
+    invariant has_counted or identical(layout, closed)
+
+    spec is_idle = request.is_idle_in(layout)
+    request.make(edit layout) catch _ { continue }  // A refusal doesn't count.
+    spec has_counted = has_counted or not is_idle
+  }
+
+  layout.reopen(pane) catch _ { return proof_only(has_counted) }
+  proof_only(has_counted or layout.is_back_to(before))
+}
+
+// Each call that can change a layout, with its arguments.
+pub type Request =
+  | resize((Int, Int))
+  | add((PaneId, Int, Int))
+  | remove(PaneId)
+  | set_minimum((PaneId, Int, Int))
+  | dock((PaneId, Drop))
+  | close(PaneId)
+  | reopen(PaneId)
+  | select(PaneId)
+  | maximize(PaneId)
+  | restore
+  | drag((DividerId, Int))
+  | load(List<u8>)
+
+fn Request.make(self, edit layout: Layout) fails Problem {
+  claim if fails or @is_idle_in(old layout) { identical(layout, old layout) }
+
+  match self {
+    :resize((width, height)) => layout.resize(width, height)
+    :add((pane, width, height)) => layout.add(pane, width, height)
+    :remove(pane) => layout.remove(pane)
+    :set_minimum((pane, width, height)) => layout.set_minimum(pane, width, height)
+    :dock((pane, drop)) => layout.dock(pane, drop)
+    :close(pane) => layout.close(pane)
+    :reopen(pane) => layout.reopen(pane)
+    :select(pane) => layout.select(pane)
+    :maximize(pane) => layout.maximize(pane)
+    :restore => layout.restore()
+    :drag((divider, position)) => layout.drag(divider, position)
+    :load(save) => layout.load(save)
+  }
+}
+
+// Whether it's one of the requests that don't count, even though they succeed.
+spec fn Request.is_idle_in(self, layout: Layout) -> Bool {
+  match self {
+    :resize((width, height)) => layout.has_window(width, height)
+    :set_minimum((pane, width, height)) => layout.has_minimum(pane, width, height)
+    :close(pane) => not layout.is_open(pane)
+    :reopen(pane) => layout.is_open(pane)
+    :restore => not layout.has_maximize()
+    else => false
+  }
 }
 
 // **A reopened pane is shown.** It's the one that the user sees in its group.

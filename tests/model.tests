@@ -65,16 +65,23 @@ pub fn Model.set_maximized(edit self, pane: Int?) {
   @just_closed = none
 }
 
-// Follows a change to the window, a minimum or the panes that were never opened.
-pub fn Model.change_setup(edit self) {
-  if @just_closed is some(pane) and (@maximized is not none or @open_tabs_with(pane).size > 0) {
-    @just_closed = none
-  }
+pub fn Model.restore(edit self) {
+  if @maximized is not none { @set_maximized(none) }
+}
+
+pub fn Model.resize(edit self, window: Rect) {
+  if window != @window { @just_closed = none }
+  @window = window
+}
+
+pub fn Model.set_minimum(edit self, pane: Int, minimum: Extent) {
+  if minimum != @minimums[pane] { @just_closed = none }
+  @minimums[pane] = minimum
 }
 
 pub fn Model.remove(edit self, pane: Int) {
   @close(pane)
-  if @has_place(pane) { @just_closed = none } else { @change_setup() }
+  @just_closed = none
   @places.retain(it => it.pane != pane)
   @selections.retain(it => it != pane)
   if @maximized == pane { @maximized = none }

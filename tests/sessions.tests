@@ -29,13 +29,10 @@ fn Session.new(take rng: random.Rng, side: Int, minimum: Int, thickness: Int) ->
 
 fn Session.step(edit self) {
   pane = @rng.below(pane_count)
-  match @rng.below(25) {
+  match @rng.below(27) {
     0..=6 => @dock(pane)
     7..=12 => @drag()
-    13..=15 => {
-      @layout.close(pane)
-      @model.close(pane)
-    }
+    13..=15 => @close(pane)
     16..=18 => @reopen(pane)
     19 => @resize(@rng.below(90), @rng.below(90))
     20 => @set_minimum(pane, Extent { width: @rng.below(15), height: @rng.below(15) })
@@ -47,10 +44,8 @@ fn Session.step(edit self) {
       @layout.select(pane)
       @model.select(pane)
     }
-    23 => {
-      @layout.restore()
-      @model.set_maximized(none)
-    }
+    23 => @restore()
+    24..=25 => @close_and_reopen(pane)
     else => {
       @layout.remove(pane)
       @model.remove(pane)
@@ -59,16 +54,46 @@ fn Session.step(edit self) {
   }
 }
 
+// Between the two come requests that may change nothing, as a host makes on each repaint.
+fn Session.close_and_reopen(edit self, pane: Int) {
+  @close(pane)
+  for _ in 0..@rng.below(4) {
+    other = @rng.below(pane_count)
+    match @rng.below(3) {
+      0 => @resize(@same_or_next(@model.window.width), @same_or_next(@model.window.height))
+      1 => {
+        Extent { width, height } = @model.minimums[other]
+        @set_minimum(other, Extent { width: @same_or_next(width), height: @same_or_next(height) })
+      }
+      else => @restore()
+    }
+  }
+
+  @reopen(pane)
+}
+
+fn Session.same_or_next(edit self, size: Int) -> Int {
+  if @rng.below(4) == 0 { size + 1 } else { size }
+}
+
+fn Session.close(edit self, pane: Int) {
+  @layout.close(pane)
+  @model.close(pane)
+}
+
+fn Session.restore(edit self) {
+  @layout.restore()
+  @model.restore()
+}
+
 fn Session.resize(edit self, width: Int, height: Int) {
   @layout.resize(width, height)
-  @model.window = Rect { x: 0, y: 0, width, height }
-  @model.change_setup()
+  @model.resize(Rect { x: 0, y: 0, width, height })
 }
 
 fn Session.set_minimum(edit self, pane: Int, minimum: Extent) {
   @layout.set_minimum(pane, minimum.width, minimum.height)
-  @model.minimums[pane] = minimum
-  @model.change_setup()
+  @model.set_minimum(pane, minimum)
 }
 
 fn Session.minimum_of(self, group: Group, axis: Axis) -> Int {
@@ -223,10 +248,7 @@ test "the model agrees on where panes reopen after a tab is dropped beside itsel
   session.drag()
   dropped = rng.below(pane_count)
   for pane in 0..pane_count {
-    if pane != dropped and rng.below(3) > 0 {
-      session.layout.close(pane)
-      session.model.close(pane)
-    }
+    if pane != dropped and rng.below(3) > 0 { session.close(pane) }
   }
 
   drop: Drop = :beside(Beside { pane: dropped, side: Side.all[rng.below(4)] })
