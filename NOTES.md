@@ -8,7 +8,8 @@ None.
    pane or divider, and nothing sticks out, however small the window is.
 2. **No pane is squeezed without need.** No pane is below its minimum while the window is large
    enough for them all.
-3. **Closing is safe.** If I close a pane and reopen it at once, I get the same layout back.
+3. **Closing is safe.** If I close a pane and reopen it at once, which is with only requests that don't
+   count between, I get the same layout back, and the same order of selections.
 4. **No pane is lost or shown twice,** wherever I drop it, and no empty group or pointless divider is
    left behind.
 5. **The preview doesn't lie.** A drop gives just the layout that its preview showed.
@@ -27,8 +28,8 @@ None.
     memory out of proportion to their length. The stack that's needed depends only on the panes that
     the host has added.
 12. **A save outlasts its release.** Every later release loads it.
-13. **A reopened pane is shown.** When I turn from my work to reopen a pane, I can see it. If I've done
-    nothing since I closed it, rule 3 applies instead. After any load, a closed pane that I reopen is
+13. **A reopened pane is shown.** When I turn from my work to reopen a pane, I can see it. If it's at once,
+    rule 3 applies instead. After any load, a closed pane that I reopen is
     selected and shown.
 14. **Showing a pane doesn't move it.** It reopens in the same place whether or not it's selected.
 
@@ -63,12 +64,12 @@ The owner has decided the first seven.
   afresh.
 - A group shows the open tab that was selected most recently. Docking a pane selects it, and so does
   reopening a closed one, even for the first time, unless that's at once. Loading selects nothing.
-- A pane is reopened "at once" if no request has come since the one that closed it. Calls that only
-  read, such as `save`, don't count, and nor do refusals, closing a closed pane or reopening an open one.
-  So only the latest close can be undone. A load that succeeds always counts.
-- Resizing, setting a minimum, or adding or removing a pane that was never opened counts there only if
-  the closed pane's group has an open tab or there's a maximize. Otherwise nothing can hide the pane, so
-  it just keeps its turn in the order of selections, and those requests make no difference to a save.
+- A pane is reopened "at once" if no request that counts has come since the one that closed it. These
+  don't count: calls that only read, such as `save`; refusals; closing a closed pane; reopening an open
+  one; resizing to the same size; setting a minimum to what it already is; and restoring when there's no
+  maximize, not even a closed pane's.
+- Every other request counts, wherever the closed pane was, and even if it moves nothing or is undone.
+  That includes any load that succeeds. So only the latest close can be undone.
 - Closing a closed pane, or reopening an open one, does nothing and isn't refused.
 - A divider that was pushed stays there when the dragged one goes back.
 - A drag changes a split's proportions only if the old ones would put its divider in the wrong place,

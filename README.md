@@ -94,8 +94,12 @@ while maximized reopens maximized, if nothing has ended that since.
 There are two cases in which it doesn't select. To show the pane even then, call `select` next.
 - A pane that's open already stays as it is, even if it's behind another.
 - Closing a pane and reopening it **at once** gives the same layout back, so one that was hidden is
-  hidden again. It's at once if no other request came between, however long the user took. A load ends
-  it, so after one, any closed pane is shown when it's reopened. NOTES.md says just which requests count.
+  hidden again. It's at once if no request that counts came between, however long the user took.
+
+A request doesn't count if it's refused or only reads. Nor does closing a closed pane, reopening an open
+one, resizing to the same size, setting a minimum to what it already is, or restoring when there's no
+maximize, not even a closed pane's. So you can call `resize` on every repaint. All others count, so after
+a load, any closed pane is shown when it's reopened.
 
 ### How many panes fit in a stack
 There's no limit on nesting, so no request is refused for making a layout too deep for your stack. To be
@@ -298,13 +302,13 @@ For every layout, and every window size:
 - A pane keeps its place, open or closed, until it's docked again or removed, or a save is loaded. Any
   two such panes stay in the same order as tabs, or on the same sides of the same split. Only a drag
   changes that split's proportions, so shrinking the window and growing it again gives the same rectangles.
-- Closing an open pane and reopening it at once restores the whole layout. It's too late by then to
-  undo an earlier close in that way.
+- Closing an open pane and reopening it at once restores the whole layout, including the order of
+  selections, whichever requests that don't count came between. It's too late by then to undo an earlier
+  close in that way.
 - Any other reopening of a closed pane selects it, and puts it on screen in front of its group. The
   others keep their order of selection. Reopening an open pane changes nothing.
-- It's no longer "at once" after you dock, select, drag, maximize, restore or close another open pane.
-  Nor is it after you resize, set a minimum, or add or remove a pane, if the closed pane could then
-  reopen behind an open tab or a maximized pane. Only `close` makes it "at once" again.
+- It's no longer "at once" after you dock, select, drag, maximize, add or remove, close another open pane,
+  change the window's size or a minimum, or end a maximize by restoring. Only `close` makes it "at once" again.
 - Reopening a pane that has no place yet gives the same layout as a drop at the right edge.
 - Docking, dragging, restoring, selecting another pane or removing that one ends a maximize, and so does
   a reopening that selects another. No other request does, apart from `load` or another `maximize`,

@@ -14,8 +14,8 @@ import ./layout/pane { Pane, PaneId, Panes, Status, find, selected_at, selection
 import ./layout/place { has_landed, is_lone_tab, keeps_places }
 import ./layout/sides { draws_places, places_are_drawn }
 import ./layout/tree {
-  DividerId, Drop, Ratios, Tree, docked, has_other_open_tab, is_tidy, places, splits,
-  stays_in_group, with_ratios, without,
+  DividerId, Drop, Ratios, Tree, docked, is_tidy, places, splits, stays_in_group, with_ratios,
+  without,
 }
 import ./layout/visible {
   Node, axis_of, could_fit, leaf_of, minimum_is_needed, open_part, position_of,
@@ -67,7 +67,7 @@ pub type Layout {
   tree: Tree = :group([]),
   // It has no effect while its pane is closed, but it's kept so that reopening undoes closing.
   maximized: PaneId? = none,
-  // The pane that was closed last, until the user does something else.
+  // The pane that was closed last, for as long as reopening it would be "at once".
   just_closed: PaneId? = none,
   next_divider: DividerId = 0,
   selections: Int = 0,
@@ -151,7 +151,7 @@ export fn Layout.new(width: Int, height: Int, divider_thickness: Int) -> Layout 
   Layout { window: window_of(width, height), divider_thickness: pixels(divider_thickness) }
 }
 
-// Call this when the window's size changes.
+// Call this when the window's size changes. If it has this size already, nothing changes.
 export fn Layout.resize(edit self, width: Int, height: Int) fails Problem {
   claim succeeds == (is_size(width) and is_size(height))
   claim if fails { identical(self, old self) } else { @has_window(width, height) }
@@ -162,8 +162,10 @@ export fn Layout.resize(edit self, width: Int, height: Int) fails Problem {
     @just_closed == if (old self).has_window(width, height) { old @just_closed } else { none }
   }
 
-  @window = window_of(width, height)
-  @note_setup_change()
+  window = window_of(width, height)
+  if window == @window { return }
+  @window = window
+  @just_closed = none
 }
 
 // Adds a pane, which is closed and has no place until it's docked or reopened.
@@ -183,7 +185,7 @@ export fn Layout.add(edit self, pane: PaneId, min_width: Int, min_height: Int) f
   if @panes.has(pane) { fail :duplicate_pane }
 
   @panes[pane] = Pane { minimum }
-  @note_setup_change()
+  @just_closed = none
 }
 
 // Forgets a pane and its place for good, as when it moves to another window.
@@ -202,13 +204,13 @@ export fn Layout.remove(edit self, pane: PaneId) fails Problem {
     @maximized == if old @maximized == pane { none } else { old @maximized }
   }
 
-  removed = @panes.swap_remove(pane) else fail :unknown_pane
+  _ = @panes.swap_remove(pane) else fail :unknown_pane
   @tree = without(@tree, pane)
   if @maximized == pane { @maximized = none }
-  if removed.status is :never_opened { @note_setup_change() } else { @just_closed = none }
+  @just_closed = none
 }
 
-// Changes a pane's minimum size.
+// Changes a pane's minimum size. If it has this one already, nothing changes.
 export fn Layout.set_minimum(edit self, pane: PaneId, width: Int, height: Int) fails Problem {
   claim succeeds == (is_size(width) and is_size(height) and (old @panes).has(pane))
   claim if fails { identical(self, old self) }
@@ -222,8 +224,9 @@ export fn Layout.set_minimum(edit self, pane: PaneId, width: Int, height: Int) f
 
   minimum = Extent { width: pixels(width), height: pixels(height) }
   edit state = @panes.get(pane) else fail :unknown_pane
+  if minimum == state.minimum { return }
   state.minimum = minimum
-  @note_setup_change()
+  @just_closed = none
 }
 
 // Moves a pane to `drop`, opens it and selects it, and restores a pane that's maximized. The pane
@@ -247,7 +250,7 @@ export fn Layout.dock(edit self, pane: PaneId, drop: Drop) fails Problem {
   claim if succeeds and not stays { has_landed(@tree, old @tree, pane, drop) }
 
   @open_at(pane, drop)
-  @restore()
+  @maximized = none
   @select(pane)
 }
 
@@ -341,7 +344,7 @@ export fn Layout.select(edit self, pane: PaneId) fails Problem {
   @just_closed = none
   @selections += 1
   @panes[pane] = Pane { ..find(@panes, pane), selected_at: @selections }
-  if @maximized != pane { @restore() }
+  if @maximized != pane { @maximized = none }
 }
 
 // Shows an open pane alone, in the whole window. The others stay open behind it.
@@ -357,11 +360,13 @@ export fn Layout.maximize(edit self, pane: PaneId) fails Problem {
   @just_closed = none
 }
 
-// Shows all of the open panes again, after `maximize`.
+// Shows all of the open panes again, after `maximize`. If there's no maximize, not even a closed
+// pane's, nothing changes.
 export fn Layout.restore(edit self) {
   claim identical(self, Layout { ..old self, maximized: none, just_closed: @just_closed })
   claim @just_closed == if (old self).has_maximize() { none } else { old @just_closed }
 
+  if @maximized is none { return }
   @maximized = none
   @just_closed = none
 }
@@ -407,9 +412,10 @@ export fn Layout.drag(edit self, divider: DividerId, position: Int) fails Proble
   ratios = dragged(root, @window, divider, position) else fail :unknown_divider
   proof ratios_reach_the_screen(@tree, ratios, @panes, @divider_thickness)
   @tree.set_ratios(ratios)
+  @just_closed = none
 
   // A pane that was closed while it was maximized would otherwise reopen on top of this change.
-  @restore()
+  @maximized = none
 }
 
 // Returns what to draw. Free it with `dock_drop_Frame`.
@@ -722,13 +728,6 @@ fn Layout.open_at(edit self, pane: PaneId, drop: Drop) fails Problem {
 
   @tree = docked(@tree, pane, drop, @next_divider)
   @next_divider += 1
-}
-
-// Follows a change to the window, a minimum or the panes that were never opened. A save shouldn't
-// show those, so the pane that was just closed is only forgotten if it might reopen out of sight.
-fn Layout.note_setup_change(edit self) {
-  pane = @just_closed else return
-  if @maximized is not none or has_other_open_tab(@tree, pane, @panes) { @just_closed = none }
 }
 
 fn Layout.check_open(self, pane: PaneId) fails Problem {

@@ -148,7 +148,7 @@ pub fn selecting_shows_the_pane(before: Layout, pane: PaneId) -> Bool fails Prob
   layout.frame().groups.any(group => group.front == pane)
 }
 
-// Maximizing a pane disturbs nothing behind it.
+// Maximizing a pane disturbs nothing behind it, though it ends "at once".
 pub fn restoring_undoes_maximizing(before: Layout, pane: PaneId) -> ProofOnly<Bool> fails Problem {
   claim if before.is_open(pane) { succeeds and result }
 
@@ -156,7 +156,7 @@ pub fn restoring_undoes_maximizing(before: Layout, pane: PaneId) -> ProofOnly<Bo
   restored.restore()
   layout.maximize(pane)
   layout.restore()
-  proof_only(identical(layout, restored))
+  proof_only(layout.is_back_to(restored))
 }
 
 // **The preview doesn't lie.** It's refused just when the drop is, and otherwise has the same

@@ -119,7 +119,7 @@ pub fn stays_in_group(tree: Tree, pane: PaneId, drop: Drop, panes: Panes) -> Boo
 }
 
 // Whether another tab of this pane's group is open.
-pub fn has_other_open_tab(tree: Tree, pane: PaneId, panes: Panes) -> Bool {
+fn has_other_open_tab(tree: Tree, pane: PaneId, panes: Panes) -> Bool {
   claim if every id: PaneId { places(tree, id) <= 1 } {
     result == not is_lone_tab(tree, pane, panes)
   }

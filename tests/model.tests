@@ -28,7 +28,7 @@ pub type Model {
   // The latest is last.
   selections: List<Int> = [],
   // Reopening this pane now would be "at once".
-  pub just_closed: Int? = none,
+  just_closed: Int? = none,
 }
 
 pub fn Model.new(window: Rect, thickness: Int, minimums: [Extent]) -> Model {

@@ -140,7 +140,10 @@ test "after any other request, a tab that was closed in the background reopens i
     6 => layout.reopen(5)
     7 => layout.select(4)
     8 => layout.maximize(4)
-    9 => layout.restore()
+    9 => {
+      layout.maximize(4)
+      layout.restore()
+    }
     10 => layout.drag(layout.frame().dividers[0].id, 300)
     11 => layout.load(layout.save())
     else => {

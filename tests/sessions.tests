@@ -321,8 +321,10 @@ test "a layout that's loaded answers later requests as the one that was saved do
   var layout = original.new_layout(all_panes().reversed())
   layout.load(save)
 
-  // The one difference is that a load ends "at once".
-  if original.model.just_closed.take() is not none { original.layout.load(save) }
+  // A load ends "at once". So does adding and removing a spare pane, which changes nothing else.
+  original.layout.add(pane_count, 0, 0)
+  original.layout.remove(pane_count)
+  original.model.remove(pane_count)
   var restarted = Session { ..original, layout, divider_ids: Map() }
   for _ in 0..20 {
     restarted.check_frame()
