@@ -1,0 +1,25 @@
+#!/bin/sh
+# Tests that the proofs catch an abort in a load, by planting one in a copy of the source.
+set -eu
+
+copy=$(mktemp -d)
+trap 'rm -rf "$copy"' EXIT
+cp -R package.stet dock.stet layout save "$copy"
+cd "$copy"
+
+# Puts a statement before the line of a file that has some text.
+expect_caught() {
+  file=$1 line=$2 statement=$3
+  mv "$file" original
+  awk -v line="$line" -v statement="$statement" '
+    index($0, line) { match($0, /^ */); print substr($0, 1, RLENGTH) statement }
+    { print }' original > "$file"
+  if stet prove dock.stet Layout.load > said 2>&1 || ! grep -q 'never panics' said; then
+    cat said >&2
+    echo "The proofs didn't catch this in $file: $statement" >&2
+    exit 1
+  fi
+  mv original "$file"
+}
+
+expect_caught save/rebuild.stet 'var trees = ' 'if steps.size == 7777 { panic("planted") }'
