@@ -14,7 +14,7 @@ expect_caught() {
   awk -v line="$line" -v statement="$statement" '
     index($0, line) { match($0, /^ */); print substr($0, 1, RLENGTH) statement }
     { print }' original > "$file"
-  if stet prove dock.stet Layout.load > said 2>&1 || ! grep -q 'never panics' said; then
+  if stet prove dock.stet Layout.load > said 2>&1 || ! grep -q 'may panic' said; then
     cat said >&2
     echo "The proofs didn't catch this in $file: $statement" >&2
     exit 1
@@ -22,4 +22,10 @@ expect_caught() {
   mv original "$file"
 }
 
+# Building the tree has the one count that's excused, but nothing else there is.
 expect_caught save/rebuild.stet 'var trees = ' 'if steps.size == 7777 { panic("planted") }'
+expect_caught save/rebuild.stet 'second = trees.remove' 'if next_divider == 7777 { panic("planted") }'
+expect_caught save/rebuild.stet 'var trees = ' '_ = next_divider + 7777'
+
+# Nor is anything in the rest of a load.
+expect_caught dock.stet '  reset_panes(' 'if save.size == 7777 { panic("planted") }'
