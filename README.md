@@ -333,7 +333,7 @@ For every save, and any bytes at all:
 - Any bytes are either refused, and nothing changes, or give a layout for which all of the above holds,
   and whose dividers all have new ids.
 - Loading and listing always end, and never run out of stack by recursing. Listing never panics, and nor
-  does loading while it reads and checks the bytes. For the step that then builds the tree, see below.
+  does loading, unless it would take the count of all the dividers that the layout has had to 2^63.
 - A save that's cut short, has any one byte changed, or has anything but line endings after it is
   refused as damaged.
 - Listing refuses just what loading does, with the same problem. It gives the panes that had a place, in
@@ -351,8 +351,6 @@ prove each one for every method that it covers, and fail if a method breaks it.
 - The claims are about calls that return. Three assumptions are checked at run time, and abort the
   process if they fail: every pane in the tree has been added, a pane is on screen once it's docked,
   and the minimums add up to less than 2^63. Running out of stack or memory isn't ruled out.
-- The step of a load that builds the tree is left out of the proof that loading never panics. Its indexes
-  are proved to be in range, and the one check that it has is that the count of dividers stays below 2^63.
 - A loaded layout is proved to hold what the saved one did, and not to answer each later request alike.
 - They're about the Stet source, and not the machine code or the C that passes values to it.
 
@@ -379,6 +377,7 @@ That a `dock` with no heap loses its layout is the rule in dock_rt.h, which no t
 can show, since it would have to use that layout. hosts/c/saves.c lists and loads saves that are 200,000
 splits deep in 256 KiB of stack. That their time and memory follow their length was measured by hand.
 test/sample_host.sh builds the host above that loads at start, and runs it on intact, damaged and later saves.
+test/planted_abort.sh puts aborts in a copy of the load, and expects the proofs to catch each one.
 
 ## Where things are
 | File | What it has |

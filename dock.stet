@@ -26,7 +26,7 @@ import ./save/body { is_known_version, read_body, version_of, write_body }
 import ./save/capture { capture }
 import ./save/envelope { is_intact, is_printable, seal, unseal }
 import ./save/outline { outline, outline_from, with_only }
-import ./save/rebuild { rebuild_tree, reset_panes }
+import ./save/rebuild { out_of_divider_ids, rebuild_tree, reset_panes }
 
 // Why a request was refused. A refused request changes nothing.
 pub type Problem =
@@ -528,8 +528,8 @@ export fn Layout.load(edit self, save: [u8]) fails Problem {
     every id: DividerId { id >= old @next_divider or splits(@tree, id) == 0 }
   }
 
-  // No bytes abort the host. The exception is for the count of dividers, which has 63 bits.
-  claim never panics except [rebuild_tree]
+  // No bytes abort the host. The exception is for the count of dividers reaching 2^63.
+  claim never panics except [out_of_divider_ids]
   claim terminates
 
   claim if read_save(save) fails problem { fails problem } else { succeeds }

@@ -2,11 +2,12 @@
 // return true for every layout.
 
 import ./dock { Layout, Problem, saved_panes }
-import ./layout/pane { PaneId }
+import ./layout/pane { PaneId, Panes }
 import ./layout/tree { Beside, DividerId, Drop, Side }
-import ./save/arrangement { Arrangement }
+import ./save/arrangement { Arrangement, splits_in }
 import ./save/body { version_of, write_body }
 import ./save/envelope { addition_is_noticed, change_is_noticed, cut_is_noticed, seal }
+import ./save/rebuild { rebuild_tree }
 
 // **Closing is safe.** All of the layout is as it was, and not just what's on screen. A pane that
 // was closed before this one can no longer be reopened "at once", since these requests came
@@ -196,6 +197,16 @@ pub fn every_version_loads(saved: Arrangement, before: Layout) fails Problem {
 
   var layout = copy before
   layout.load(seal(version_of(saved), write_body(saved)))
+}
+
+// `load` may only panic by running out of dividers' ids, and that takes a count that reaches 2^63.
+pub fn rebuilding_never_panics(saved: Arrangement, panes: Panes, edit next_divider: DividerId) {
+  proved require saved.is_possible()
+  proved require next_divider + splits_in(saved.steps) <= Int.max_value()
+
+  claim never panics
+
+  _ = rebuild_tree(saved.steps, panes, edit next_divider)
 }
 
 // A listing has the panes that had a place when the layout was saved.

@@ -28,6 +28,9 @@ pub spec fn times_placed(steps: [Step], pane: PaneId) -> Int {
   steps.sum(step => if step is :group(tabs) { tabs.count_of(pane) } else { 0 })
 }
 
+// How many of these steps are splits.
+pub spec fn splits_in(steps: [Step]) -> Int { steps.count(step => step is :split(_)) }
+
 // How many trees are still to be joined after these steps.
 pub spec fn trees_after(steps: [Step]) -> Int {
   steps.sum(step => if step is :group(_) { 1 } else { -1 })

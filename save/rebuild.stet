@@ -2,7 +2,9 @@
 
 import /layout/pane { PaneId, Panes }
 import /layout/tree { DividerId, Split, Tree, is_tidy, join, places, splits }
-import ./arrangement { Arrangement, Step, are_sound, tabs_of, times_placed, trees_after, turn_of }
+import ./arrangement {
+  Arrangement, Step, are_sound, splits_in, tabs_of, times_placed, trees_after, turn_of,
+}
 import ./outline { outline, outline_from, outlines_after }
 
 // A pane that's missing is left out as its group is made, so no tree here gets deeper than the
@@ -23,7 +25,8 @@ pub fn rebuild_tree(steps: [Step], panes: Panes, edit next_divider: DividerId) -
 
   var trees = List<Tree>()
   for at, step in steps {
-    invariant trees.size == trees_after(steps[..at]) and next_divider >= old next_divider
+    invariant trees.size == trees_after(steps[..at])
+    invariant next_divider == old next_divider + splits_in(steps[..at])
     invariant trees.map(outline) == outlines_after(steps[..at], panes)
     invariant every tree in trees { is_tidy(tree) }
     invariant every id: PaneId {
@@ -49,13 +52,16 @@ pub fn rebuild_tree(steps: [Step], panes: Panes, edit next_divider: DividerId) -
           second,
         }))
 
-        next_divider += 1
+        next_divider = next_divider.checked_add(1) else out_of_divider_ids()
       }
     }
   }
 
   trees.pop() else :group([])
 }
+
+// This is the one panic that `load`'s claim excuses, so nothing else belongs in it.
+pub fn out_of_divider_ids() -> never { panic("the count of dividers stays below 2^63") }
 
 // Each pane keeps only its minimum.
 pub fn reset_panes(edit panes: Panes, arrangement: Arrangement) {
