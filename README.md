@@ -308,7 +308,8 @@ For every layout, and every window size:
 - Any other reopening of a closed pane selects it, and puts it on screen in front of its group. The
   others keep their order of selection. Reopening an open pane changes nothing.
 - It's no longer "at once" after you dock, select, drag, maximize, add or remove, close another open pane,
-  change the window's size or a minimum, or end a maximize by restoring. Only `close` makes it "at once" again.
+  reopen a closed one, change the window's size or a minimum, or end a maximize by restoring. Only `close`
+  makes it "at once" again.
 - Reopening a pane that has no place yet gives the same layout as a drop at the right edge.
 - Docking, dragging, restoring, selecting another pane or removing that one ends a maximize, and so does
   a reopening that selects another. No other request does, apart from `load` or another `maximize`,
@@ -362,7 +363,6 @@ and the fixed tests cover:
 - Which side gets an odd pixel, and how a window that's too small is shared out.
 - That a drag keeps a split's proportions if they still put its divider in the right place.
 - That selecting a pane moves no rectangle.
-- That a pane is in front when it's reopened after any other request, such as a resize or another reopening.
 - Which `dock_Problem` any other refusal gives, and that a later version has its own.
 - That a loaded layout answers later requests as the saved one does, apart from "at once", and that a
   pane which is left out is as if it had been removed.

@@ -313,7 +313,9 @@ export fn Layout.reopen(edit self, pane: PaneId) fails Problem {
   // **A reopened pane is shown.** It's selected, unless it was open or has only just been closed.
   spec selects = not (old self).is_open(pane) and not (old self).was_just_closed(pane)
   claim if (old self).is_open(pane) { identical(self, old self) }
+  claim (old self).is_open(pane) or fails or @just_closed is none
   claim if succeeds and selects { @has_selected(old self, pane) }
+  claim selects or every id: PaneId { selected_at(@panes, id) == selected_at(old @panes, id) }
   claim if succeeds {
     @maximized == if selects and old @maximized != pane { none } else { old @maximized }
   }
