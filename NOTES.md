@@ -8,8 +8,8 @@ None.
    pane or divider, and nothing sticks out, however small the window is.
 2. **No pane is squeezed without need.** No pane is below its minimum while the window is large
    enough for them all.
-3. **Closing is safe.** If I close a pane and reopen it at once, which is with only requests that don't
-   count between, I get the same layout back, and the same order of selections.
+3. **Closing is safe.** If I close a pane and reopen it at once, with only requests that don't count
+   between, I get the same layout back, and the same order of selections.
 4. **No pane is lost or shown twice,** wherever I drop it, and no empty group or pointless divider is
    left behind.
 5. **The preview doesn't lie.** A drop gives just the layout that its preview showed.
@@ -22,15 +22,14 @@ None.
    pane still reopens just where it would have without that drop.
 10. **A save brings my layout back.** If I save, and load into a layout with the same window,
     thickness, panes and minimums, I get the same layout, and it answers every later request as the
-    original would, apart from the dividers' ids, and that no pane can be reopened "at once".
+    original would, apart from the dividers' ids. The one exception is that a load ends "at once".
 11. **No bytes can harm a layout.** Whatever I load, either it's refused and nothing changes, or I get
     a layout that keeps every other rule. No bytes abort the host, then or later, or take time or
     memory out of proportion to their length. The stack that's needed depends only on the panes that
     the host has added.
 12. **A save outlasts its release.** Every later release loads it.
-13. **A reopened pane is shown.** When I turn from my work to reopen a pane, I can see it. If it's at once,
-    rule 3 applies instead. After any load, a closed pane that I reopen is
-    selected and shown.
+13. **A reopened pane is shown.** When I turn from my work to reopen a pane, I can see it. If it's at
+    once, rule 3 applies instead. After any load, a closed pane that I reopen is selected and shown.
 14. **Showing a pane doesn't move it.** It reopens in the same place whether or not it's selected.
 
 ## Other rules that a user would notice

@@ -372,10 +372,11 @@ and the fixed tests cover:
 
 test/hosts.sh tests the calls from C. It makes each of them at each row of the table of stacks, on a thread
 and on a coroutine, and shows that a coroutine isn't guarded. It runs hosts/c/stops.c, which shows the
-aborts, and each row of the table on `dock_TRY` for both invalid drops and deep layouts.
-That a `dock` with no heap loses its layout is the rule in dock_rt.h, which no test
-can show, since it would have to use that layout. hosts/c/saves.c lists and loads saves that are 200,000
-splits deep in 256 KiB of stack. That their time and memory follow their length was measured by hand.
+aborts, and each row of the table on `dock_TRY` for both invalid drops and deep layouts. That a `dock` with
+no heap loses its layout is the rule in dock_rt.h, which no test can show, since it would have to use that
+layout. hosts/c/saves.c lists and loads saves that are 200,000 splits deep in 256 KiB of stack. That their
+time and memory follow their length was measured by hand.
+
 test/sample_host.sh builds the host above that loads at start, and runs it on intact, damaged and later saves.
 test/planted_abort.sh puts aborts in a copy of the load, and expects the proofs to catch each one.
 

@@ -1,5 +1,5 @@
-// Rules that span several of a host's calls. Each function makes those calls, and is proved to
-// return true for every layout.
+// Rules that span several of a host's calls. Each function makes those calls, and its claim is
+// proved for every layout.
 
 import ./dock { Layout, Problem, saved_panes }
 import ./layout/pane { PaneId, Panes }
