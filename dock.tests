@@ -1,7 +1,6 @@
 import ./layout/geometry { max_pixels }
-import ./layout/tree { Beside, Side }
-
-fn beside(pane: PaneId, side: Side) -> Drop { :beside(Beside { pane, side }) }
+import ./layout/tree { Side }
+import ./tests/helpers { beside, drag_nth, three_tabs }
 
 // Pane 1 is on the left. On the right, tabs 2 and 3 are above pane 4. Each needs 50 by 20.
 fn workbench() -> Layout {
@@ -178,18 +177,6 @@ test "a group's only open tab stays with its closed ones if it's dropped beside 
   expect layout.frame() == expected.frame()
 }
 
-// Pane 4 is on the left, and tabs 1, 2 and 3 are on the right. The given panes are then closed.
-fn three_tabs(closed: [PaneId]) -> Layout {
-  var layout = Layout.new(804, 604, 4)
-  for pane in 1..=4 { layout.add(pane, 100, 100) }
-  layout.dock(1, :edge(:left))
-  layout.dock(2, :into(1))
-  layout.dock(3, :into(1))
-  layout.dock(4, :edge(:left))
-  for pane in closed { layout.close(pane) }
-  layout
-}
-
 fn tabs(layout: Layout) -> List<List<PaneId>> { layout.frame().groups.map(group => group.tabs) }
 
 test "a lone tab that's dropped on any side of itself keeps its position among the closed tabs" {
@@ -198,7 +185,7 @@ test "a lone tab that's dropped on any side of itself keeps its position among t
   layout.reopen(1)
   layout.reopen(3)
   expect sketch(layout) == "4: 0,0 200x604; 3: 204,0 600x604" and tabs(layout) == [[4], [1, 2, 3]]
-  expect layout.frame().dividers == three_tabs(closed: []).frame().dividers
+  expect layout.frame().dividers == three_tabs().frame().dividers
 }
 
 test "the preview of a lone tab beside itself is the frame that's on screen" {
@@ -452,10 +439,6 @@ fn row_of_four() -> Layout {
   for at in 0..3 { drag_nth(edit layout, at, 100 + 104 * at) }
   expect widths(layout) == [100, 100, 100, 100]
   layout
-}
-
-fn drag_nth(edit layout: Layout, at: Int, position: Int) {
-  layout.drag(layout.frame().dividers[at].id, position)
 }
 
 fn widths(layout: Layout) -> List<Int> { layout.frame().groups.map(group => group.rect.width) }

@@ -1,15 +1,15 @@
+import /tests/helpers { beside }
+
 // Writes panes side by side as (1 | 2), one above another as (1 / 2), and tabs as 1+2.
-fn sketch(tree: Tree) -> Text {
+fn shape_of(tree: Tree) -> Text {
   match tree {
     :group(tabs) => tabs.map(tab => "{tab}").join("+")
     :split(split) => {
       bar = if split.axis is :horizontal { "|" } else { "/" }
-      "({sketch(split.first)} {bar} {sketch(split.second)})"
+      "({shape_of(split.first)} {bar} {shape_of(split.second)})"
     }
   }
 }
-
-fn beside(pane: PaneId, side: Side) -> Drop { :beside(Beside { pane, side }) }
 
 // (1 | (2+3 / 4))
 fn sample() -> Tree {
@@ -19,7 +19,7 @@ fn sample() -> Tree {
   docked(tree, 4, beside(3, :bottom), 2)
 }
 
-fn moved(pane: PaneId, drop: Drop) -> Text { sketch(docked(sample(), pane, drop, 3)) }
+fn moved(pane: PaneId, drop: Drop) -> Text { shape_of(docked(sample(), pane, drop, 3)) }
 
 test "the first pane needs no split" {
   expect docked(:group([]), 1, :edge(each(Side.all)), 0) == :group([1])
@@ -51,7 +51,7 @@ test "a pane that's dropped where it is stays there" {
 }
 
 test "removing a group's last pane removes its split" {
-  expect sketch(without(sample(), 2)) == "(1 | (3 / 4))"
-  expect sketch(without(sample(), 4)) == "(1 | 2+3)"
+  expect shape_of(without(sample(), 2)) == "(1 | (3 / 4))"
+  expect shape_of(without(sample(), 4)) == "(1 | 2+3)"
   expect without(:group([1]), 1) == :group([])
 }

@@ -1,26 +1,6 @@
 // When reopening shows a pane, and when it only undoes a close.
 
-import /dock { Layout }
-import ./saving { layout_of, sketch }
-
-// Pane 4 is on the left, and tabs 1, 2 and 3 are on the right. Pane 5 has never been open.
-fn three_tabs() -> Layout {
-  var layout = layout_of([1, 2, 3, 4, 5])
-  layout.dock(1, :edge(:left))
-  layout.dock(2, :into(1))
-  layout.dock(3, :into(1))
-  layout.dock(4, :edge(:left))
-  layout
-}
-
-// The sketch of that layout, with these tabs on the right.
-fn with_tabs(tabs: Str) -> Text { "[4] at 0,0 200x604; {tabs} at 204,0 600x604" }
-
-fn restarted(saved: Layout) -> Layout {
-  var layout = layout_of([1, 2, 3, 4, 5])
-  layout.load(saved.save())
-  layout
-}
+import ./helpers { drag_nth, five_panes, layout_of, loaded, sketch, three_tabs, with_tabs }
 
 test "a reopened tab comes to the front, and the others keep their order of selection" {
   var layout = three_tabs()
@@ -36,7 +16,7 @@ test "tabs are selected in the order that they're reopened" {
   var layout = three_tabs()
   layout.close(1)
   layout.close(2)
-  layout.drag(layout.frame().dividers[0].id, 300)
+  drag_nth(edit layout, 0, 300)
   layout.reopen(2)
   layout.reopen(1)
   expect sketch(layout) == "[4] at 0,0 300x604; [1] 2 3 at 304,0 500x604"
@@ -96,7 +76,7 @@ test "a pane whose place came from a save is shown, and loading reopens nothing"
   saved.select(1)
   saved.maximize(4)
 
-  var layout = restarted(saved)
+  var layout = loaded(five_panes(), saved.save())
   expect layout.maximized_pane() == 4
   layout.reopen(2)
   expect layout.maximized_pane() is none and sketch(layout) == with_tabs("1 [2] 3")
@@ -144,7 +124,7 @@ test "after any other request, a tab that was closed in the background reopens i
       layout.maximize(4)
       layout.restore()
     }
-    10 => layout.drag(layout.frame().dividers[0].id, 300)
+    10 => drag_nth(edit layout, 0, 300)
     11 => layout.load(layout.save())
     else => {
       save = layout.save()
@@ -176,7 +156,7 @@ test "a tab that was closed just before a save comes to the front after a load" 
     expect sketch(layout) == with_tabs("1 2 [3]")
   }
 
-  if each(true, false) { layout = layout_of([1, 2, 3, 4, 5]) }
+  if each(true, false) { layout = five_panes() }
   layout.load(save)
   layout.reopen(2)
   expect sketch(layout) == with_tabs("1 [2] 3")

@@ -2,27 +2,14 @@
 
 import random
 import /dock { Layout, Problem, saved_panes }
-import /layout/tree { Beside }
 import /save/envelope { seal }
-
-pub fn layout_of(panes: [Int], width: Int = 804, height: Int = 604, thickness: Int = 4) -> Layout {
-  var layout = Layout.new(width, height, thickness)
-  for pane in panes { layout.add(pane, 100, 100) }
-  layout
-}
-
-fn new_layout() -> Layout { layout_of([1, 2, 3, 4, 5]) }
-
-fn divider_of(layout: Layout) -> Int { layout.frame().dividers[0].id }
+import ./helpers { beside, dock_three_tabs, drag_nth, five_panes, layout_of, loaded, sketch }
 
 // Pane 4 is on the left. On the right, tabs 1, 2 and 3 are above pane 5, and 2 and 5 are closed.
 fn arranged(take layout: Layout, position: Int) -> Layout {
-  layout.dock(1, :edge(:left))
-  layout.dock(2, :into(1))
-  layout.dock(3, :into(1))
-  layout.dock(4, :edge(:left))
-  layout.dock(5, :beside(Beside { pane: 1, side: :bottom }))
-  layout.drag(divider_of(layout), position)
+  dock_three_tabs(edit layout)
+  layout.dock(5, beside(1, :bottom))
+  drag_nth(edit layout, 0, position)
   layout.select(1)
   layout.select(2)
   layout.close(2)
@@ -30,7 +17,7 @@ fn arranged(take layout: Layout, position: Int) -> Layout {
   layout
 }
 
-fn original() -> Layout { arranged(new_layout(), 300) }
+fn original() -> Layout { arranged(five_panes(), 300) }
 
 // These were written by hand, with checksums from zlib.
 const original_save = "dock:1:4/1,2,3/5/v1,1/h3,5:1,3,4:3,4,5,1,2::5ef7fa1b."
@@ -38,21 +25,11 @@ const original_in_version_2 = "dock:2:4/1,2,3/5/v1,1/h3,5:1,3,4:3,4,5,1,2::5:ec2
 const empty_save = "dock:1:::::03e6f7fb."
 const later_save = "dock:3:anything:abb416cb."
 
-// Each group's tabs, with the one in front in brackets, and its rectangle.
-pub fn sketch(layout: Layout) -> Text {
-  layout.frame().groups
-    .map(group => {
-      tabs = group.tabs.map(tab => if tab == group.front { "[{tab}]" } else { "{tab}" }).join(" ")
-      "{tabs} at {group.rect.x},{group.rect.y} {group.rect.width}x{group.rect.height}"
-    })
-    .join("; ")
-}
-
 const original_sketch = "[4] at 0,0 300x604; [1] 3 at 304,0 500x604"
 
 expect sketch(original()) == original_sketch
 expect original().save() == original_save
-expect new_layout().save() == empty_save
+expect five_panes().save() == empty_save
 
 test "the window, the minimums and panes that were never open make no difference to a save" {
   var layout = original()
@@ -74,7 +51,7 @@ test "the same proportions are saved alike, whatever window they were dragged in
 }
 
 test "the dividers' ids and the number of selections make no difference to a save" {
-  var layout = new_layout()
+  var layout = five_panes()
   for pane in 1..=5 { layout.dock(pane, :edge(:top)) }
   for pane in 1..=5 { layout.remove(pane) }
   for pane in 1..=5 { layout.add(pane, 100, 100) }
@@ -92,11 +69,6 @@ test "a listing tells a later version from damage" {
   expect saved_panes(later_save) fails :later_version
   expect saved_panes(original_save.replace("dock:1", "dock:3")) fails :damaged_save
   expect saved_panes(original_in_version_2.replace("dock:2", "dock:3")) fails :damaged_save
-}
-
-fn loaded(take layout: Layout, save: Str) -> Layout {
-  layout.load(save)
-  layout
 }
 
 test "closed panes reopen where they were, whatever order the panes were added in" {
@@ -138,7 +110,7 @@ test "a pane that the layout lacks is left out, and one that the save lacks star
 
 test "a drag that was under way is refused after a load" {
   var layout = original()
-  noted = divider_of(layout)
+  noted = layout.frame().dividers[0].id
   layout.reopen(5)
   used = layout.frame().dividers.map(divider => divider.id)
   layout.load(original_save)
@@ -166,7 +138,7 @@ test "a pane that was closed while maximized reopens maximized, unless it was le
   before.maximize(3)
   before.close(3)
 
-  var layout = loaded(new_layout(), before.save())
+  var layout = loaded(five_panes(), before.save())
   expect sketch(layout) == "[4] at 0,0 300x604; [1] at 304,0 500x604"
   expect layout.maximized_pane() is none
   layout.reopen(3)
@@ -225,7 +197,7 @@ test "a save is of version 2 just if it names a pane that was just closed" {
 
 test "a line ending after a save is ignored" {
   text = each(original_save, original_in_version_2) + each("\n", "\r\n")
-  expect loaded(new_layout(), text).save() == original_save
+  expect loaded(five_panes(), text).save() == original_save
   expect saved_panes(text) == saved_panes(original_save)
 }
 
