@@ -1,6 +1,6 @@
 import ./layout/geometry { max_pixels }
 import ./layout/tree { Side }
-import ./tests/helpers { beside, drag_nth, three_tabs }
+import ./tests/helpers { beside, drag_nth, sketch, three_tabs, with_tabs }
 
 // Pane 1 is on the left. On the right, tabs 2 and 3 are above pane 4. Each needs 50 by 20.
 fn workbench() -> Layout {
@@ -13,37 +13,28 @@ fn workbench() -> Layout {
   layout
 }
 
-// Each group's front tab, and its rectangle as x,y widthxheight.
-fn sketch(layout: Layout) -> Text {
-  layout.frame().groups
-    .map(group => {
-      rect = group.rect
-      "{group.front}: {rect.x},{rect.y} {rect.width}x{rect.height}"
-    })
-    .join("; ")
-}
-
-expect sketch(workbench()) == "1: 0,0 200x204; 3: 204,0 200x100; 4: 204,104 200x100"
+expect sketch(workbench()) == "[1] at 0,0 200x204; 2 [3] at 204,0 200x100; [4] at 204,104 200x100"
 
 test "a pane that's added takes no room until it's docked" {
   var layout = workbench()
   layout.add(5, 50, 20)
   expect layout.frame() == workbench().frame() and not layout.is_open(5)
   layout.dock(5, :edge(:bottom))
-  expect sketch(layout) == "1: 0,0 200x150; 3: 204,0 200x73; 4: 204,77 200x73; 5: 0,154 404x50"
+  expect sketch(layout)
+    == "[1] at 0,0 200x150; 2 [3] at 204,0 200x73; [4] at 204,77 200x73; [5] at 0,154 404x50"
 }
 
 test "a removed pane's neighbor gets its space, and its id can be used again" {
   var layout = workbench()
   layout.remove(4)
-  expect sketch(layout) == "1: 0,0 200x204; 3: 204,0 200x204"
+  expect sketch(layout) == "[1] at 0,0 200x204; 2 [3] at 204,0 200x204"
   layout.add(4, 0, 0)
 }
 
 test "selecting a tab moves nothing" {
   var layout = workbench()
   layout.select(2)
-  expect sketch(layout) == "1: 0,0 200x204; 2: 204,0 200x100; 4: 204,104 200x100"
+  expect sketch(layout) == "[1] at 0,0 200x204; [2] 3 at 204,0 200x100; [4] at 204,104 200x100"
 }
 
 test "changing a minimum doesn't change which tab is in front" {
@@ -57,14 +48,14 @@ test "changing a minimum doesn't change which tab is in front" {
 test "a background tab's minimum counts" {
   var layout = workbench()
   layout.set_minimum(2, 300, 150)
-  expect sketch(layout) == "1: 0,0 100x204; 3: 104,0 300x150; 4: 104,154 300x50"
+  expect sketch(layout) == "[1] at 0,0 100x204; 2 [3] at 104,0 300x150; [4] at 104,154 300x50"
   expect layout.frame().minimum == Extent { width: 354, height: 174 }
 }
 
 test "a window that's shrunk and grown again looks as it did" {
   var layout = workbench()
   layout.resize(54, 24)
-  expect sketch(layout) == "1: 0,0 25x24; 3: 29,0 25x10; 4: 29,14 25x10"
+  expect sketch(layout) == "[1] at 0,0 25x24; 2 [3] at 29,0 25x10; [4] at 29,14 25x10"
   layout.resize(404, 204)
   expect layout.frame() == workbench().frame()
 }
@@ -127,7 +118,7 @@ test "a request has to name the right panes" {
 test "a closed pane's space goes to its neighbor, and its divider goes" {
   var layout = workbench()
   layout.close(1)
-  expect sketch(layout) == "3: 0,0 404x100; 4: 0,104 404x100"
+  expect sketch(layout) == "2 [3] at 0,0 404x100; [4] at 0,104 404x100"
   expect layout.frame().dividers.size == 1
 }
 
@@ -136,7 +127,7 @@ test "closing the front tab shows the one that was selected before it" {
   layout.dock(4, :before(2))
   layout.select(2)
   layout.close(2)
-  expect sketch(layout) == "1: 0,0 200x204; 4: 204,0 200x204"
+  expect sketch(layout) == "[1] at 0,0 200x204; [4] 3 at 204,0 200x204"
 }
 
 test "closed panes can be reopened in any order" {
@@ -159,9 +150,9 @@ test "a closed pane keeps its place when its neighbors leave" {
   layout.close(4)
   layout.dock(2, :into(1))
   layout.remove(3)
-  expect sketch(layout) == "2: 0,0 404x204"
+  expect sketch(layout) == "1 [2] at 0,0 404x204"
   layout.reopen(4)
-  expect sketch(layout) == "2: 0,0 200x204; 4: 204,0 200x204"
+  expect sketch(layout) == "1 [2] at 0,0 200x204; [4] at 204,0 200x204"
 }
 
 test "a group's only open tab stays with its closed ones if it's dropped beside itself" {
@@ -177,14 +168,12 @@ test "a group's only open tab stays with its closed ones if it's dropped beside 
   expect layout.frame() == expected.frame()
 }
 
-fn tabs(layout: Layout) -> List<List<PaneId>> { layout.frame().groups.map(group => group.tabs) }
-
 test "a lone tab that's dropped on any side of itself keeps its position among the closed tabs" {
   var layout = three_tabs(closed: [1, 3])
   layout.dock(2, beside(2, each(Side.all)))
   layout.reopen(1)
   layout.reopen(3)
-  expect sketch(layout) == "4: 0,0 200x604; 3: 204,0 600x604" and tabs(layout) == [[4], [1, 2, 3]]
+  expect sketch(layout) == with_tabs("1 2 [3]")
   expect layout.frame().dividers == three_tabs().frame().dividers
 }
 
@@ -201,7 +190,7 @@ test "dropping a lone tab beside itself ends any maximize" {
   layout.dock(2, beside(2, :left))
   expect layout.maximized_pane() is none
   layout.reopen(1)
-  expect sketch(layout) == "4: 0,0 200x604; 1: 204,0 600x604" and tabs(layout) == [[4], [1, 2]]
+  expect sketch(layout) == with_tabs("[1] 2")
 }
 
 test "a tab that was closed while maximized reopens in its group after a lone tab's drop" {
@@ -210,7 +199,7 @@ test "a tab that was closed while maximized reopens in its group after a lone ta
   layout.close(1)
   layout.dock(2, beside(2, :left))
   layout.reopen(1)
-  expect sketch(layout) == "4: 0,0 200x604; 1: 204,0 600x604" and tabs(layout) == [[4], [1, 2]]
+  expect sketch(layout) == with_tabs("[1] 2")
 }
 
 test "a tab that's dropped beside itself leaves another open tab, even one behind a maximize" {
@@ -218,16 +207,14 @@ test "a tab that's dropped beside itself leaves another open tab, even one behin
   if each(true, false) { layout.maximize(2) }
   layout.dock(2, beside(2, :right))
   layout.reopen(3)
-  expect sketch(layout) == "4: 0,0 200x604; 3: 204,0 298x604; 2: 506,0 298x604"
-  expect tabs(layout) == [[4], [1, 3], [2]]
+  expect sketch(layout) == "[4] at 0,0 200x604; 1 [3] at 204,0 298x604; [2] at 506,0 298x604"
 }
 
 test "a closed tab that's dropped beside its group's only open one leaves the group" {
   var layout = three_tabs(closed: [1, 3])
   layout.dock(1, beside(2, :right))
   layout.reopen(3)
-  expect sketch(layout) == "4: 0,0 200x604; 3: 204,0 298x604; 1: 506,0 298x604"
-  expect tabs(layout) == [[4], [2, 3], [1]]
+  expect sketch(layout) == "[4] at 0,0 200x604; 2 [3] at 204,0 298x604; [1] at 506,0 298x604"
 }
 
 test "a lone tab that's dropped beside another group leaves its closed tabs" {
@@ -235,8 +222,7 @@ test "a lone tab that's dropped beside another group leaves its closed tabs" {
   layout.dock(2, beside(4, :bottom))
   layout.reopen(1)
   layout.reopen(3)
-  expect sketch(layout) == "4: 0,0 200x300; 2: 0,304 200x300; 3: 204,0 600x604"
-  expect tabs(layout) == [[4], [2], [1, 3]]
+  expect sketch(layout) == "[4] at 0,0 200x300; [2] at 0,304 200x300; 1 [3] at 204,0 600x604"
 }
 
 test "a lone tab that's dropped at the window's edge leaves its closed tabs" {
@@ -244,8 +230,7 @@ test "a lone tab that's dropped at the window's edge leaves its closed tabs" {
   layout.dock(2, :edge(:right))
   layout.reopen(1)
   layout.reopen(3)
-  expect sketch(layout) == "4: 0,0 149x604; 3: 153,0 447x604; 2: 604,0 200x604"
-  expect tabs(layout) == [[4], [1, 3], [2]]
+  expect sketch(layout) == "[4] at 0,0 149x604; 1 [3] at 153,0 447x604; [2] at 604,0 200x604"
 }
 
 test "a closed tab can't be dropped beside itself" {
@@ -258,14 +243,14 @@ test "a closed pane that's docked gives up its old place" {
   var layout = workbench()
   layout.close(1)
   layout.dock(1, :into(4))
-  expect sketch(layout) == "3: 0,0 404x100; 1: 0,104 404x100"
+  expect sketch(layout) == "2 [3] at 0,0 404x100; 4 [1] at 0,104 404x100"
 }
 
 test "a pane that was never docked opens at the right edge" {
   var layout = workbench()
   layout.add(5, 0, 0)
   layout.reopen(5)
-  expect sketch(layout).ends_with("5: 304,0 100x204")
+  expect sketch(layout).ends_with("[5] at 304,0 100x204")
 }
 
 // Panes 1 to 3 are added at once, as a tool does at startup, and none is docked.
@@ -283,7 +268,7 @@ fn two_docked(edge: Side) -> Layout {
   layout
 }
 
-const third_on_the_right = "1: 0,0 747x447; 2: 0,451 747x149; 3: 751,0 249x600"
+const third_on_the_right = "[1] at 0,0 747x447; [2] at 0,451 747x149; [3] at 751,0 249x600"
 
 test "a first opening takes the whole right edge, beside a pane docked at the bottom" {
   var layout = two_docked(:bottom)
@@ -294,20 +279,20 @@ test "a first opening takes the whole right edge, beside a pane docked at the bo
 test "a first opening goes to the right of a pane docked at the right edge" {
   var layout = two_docked(:right)
   layout.reopen(3)
-  expect sketch(layout) == "1: 0,0 557x600; 2: 561,0 186x600; 3: 751,0 249x600"
+  expect sketch(layout) == "[1] at 0,0 557x600; [2] at 561,0 186x600; [3] at 751,0 249x600"
 }
 
 test "first openings line up in the order of opening, and not of adding" {
   var layout = at_startup()
   for pane in [3, 2, 1] { layout.reopen(pane) }
-  expect sketch(layout) == "3: 0,0 557x600; 2: 561,0 186x600; 1: 751,0 249x600"
+  expect sketch(layout) == "[3] at 0,0 557x600; [2] at 561,0 186x600; [1] at 751,0 249x600"
 }
 
 test "a first opening takes more than a quarter if its minimum needs it" {
   var layout = two_docked(:bottom)
   layout.set_minimum(3, 400, 50)
   layout.reopen(3)
-  expect sketch(layout) == "1: 0,0 596x447; 2: 0,451 596x149; 3: 600,0 400x600"
+  expect sketch(layout) == "[1] at 0,0 596x447; [2] at 0,451 596x149; [3] at 600,0 400x600"
 }
 
 test "a first opening ends another pane's maximize" {
@@ -323,12 +308,12 @@ test "after its first opening, a pane has a place to go back to" {
   drag_nth(edit layout, 1, 800)
   layout.close(3)
   layout.reopen(3)
-  expect sketch(layout) == "1: 0,0 800x447; 2: 0,451 800x149; 3: 804,0 196x600"
+  expect sketch(layout) == "[1] at 0,0 800x447; [2] at 0,451 800x149; [3] at 804,0 196x600"
 
   layout.close(3)
   layout.dock(2, :edge(:right))
   layout.reopen(3)
-  expect sketch(layout) == "1: 0,0 596x600; 3: 600,0 147x600; 2: 751,0 249x600"
+  expect sketch(layout) == "[1] at 0,0 596x600; [3] at 600,0 147x600; [2] at 751,0 249x600"
 }
 
 test "a pane that's removed and added again has a first opening again" {
@@ -357,7 +342,7 @@ test "a maximized pane is alone in the window until it's restored" {
   var layout = workbench()
   layout.maximize(2)
   layout.resize(300, 100)
-  expect sketch(layout) == "2: 0,0 300x100" and layout.frame().groups[0].tabs == [2]
+  expect sketch(layout) == "[2] at 0,0 300x100"
 
   layout.resize(404, 204)
   layout.restore()
@@ -396,7 +381,7 @@ test "removing another pane doesn't end a maximize" {
   var layout = workbench()
   layout.maximize(2)
   layout.remove(each(1, 3, 4))
-  expect sketch(layout) == "2: 0,0 404x204"
+  expect sketch(layout) == "[2] at 0,0 404x204"
 }
 
 test "a preview allows for the space that the pane leaves behind" {
@@ -474,7 +459,8 @@ test "a push goes on out through a split that runs the other way" {
   var layout = workbench()
   layout.dock(3, beside(2, :right))
   drag_nth(edit layout, 1, 124)
-  expect sketch(layout) == "1: 0,0 70x204; 2: 74,0 50x100; 3: 128,0 276x100; 4: 74,104 330x100"
+  expect sketch(layout)
+    == "[1] at 0,0 70x204; [2] at 74,0 50x100; [3] at 128,0 276x100; [4] at 74,104 330x100"
 }
 
 test "a drag never takes from a pane that's short of its minimum" {
@@ -482,7 +468,7 @@ test "a drag never takes from a pane that's short of its minimum" {
   layout.resize(54, 204)
   drag_nth(edit layout, 0, 40)
   drag_nth(edit layout, 1, 50)
-  expect sketch(layout) == "1: 0,0 25x204; 3: 29,0 25x50; 4: 29,54 25x150"
+  expect sketch(layout) == "[1] at 0,0 25x204; 2 [3] at 29,0 25x50; [4] at 29,54 25x150"
 }
 
 test "a drag keeps a ratio that a small window is overruling elsewhere" {
@@ -512,5 +498,5 @@ test "a pane that was closed while maximized reopens in its place after a drag" 
   layout.close(1)
   drag_nth(edit layout, 0, 50)
   layout.reopen(1)
-  expect sketch(layout) == "1: 0,0 200x204; 3: 204,0 200x50; 4: 204,54 200x150"
+  expect sketch(layout) == "[1] at 0,0 200x204; 2 [3] at 204,0 200x50; [4] at 204,54 200x150"
 }
