@@ -1,17 +1,8 @@
+// Docking, closing, maximizing, previews and drags. Reopening and saving have files in tests/.
+
 import ./layout/geometry { max_pixels }
 import ./layout/tree { Side }
-import ./tests/helpers { beside, drag_nth, sketch, three_tabs, with_tabs }
-
-// Pane 1 is on the left. On the right, tabs 2 and 3 are above pane 4. Each needs 50 by 20.
-fn workbench() -> Layout {
-  var layout = Layout.new(404, 204, 4)
-  for pane in 1..=4 { layout.add(pane, 50, 20) }
-  layout.dock(1, :edge(:left))
-  layout.dock(2, beside(1, :right))
-  layout.dock(3, :into(2))
-  layout.dock(4, beside(2, :bottom))
-  layout
-}
+import ./tests/helpers { beside, drag_nth, five_panes, sketch, three_tabs, with_tabs, workbench }
 
 expect sketch(workbench()) == "[1] at 0,0 200x204; 2 [3] at 204,0 200x100; [4] at 204,104 200x100"
 
@@ -60,7 +51,6 @@ test "a window that's shrunk and grown again looks as it did" {
   expect layout.frame() == workbench().frame()
 }
 
-// The owner has chosen to keep this.
 test "a shortage is shared a split at a time, so the most deeply nested panes lose the most" {
   var layout = Layout.new(68, 100, 4)
   for pane in 1..=10 {
@@ -128,31 +118,6 @@ test "closing the front tab shows the one that was selected before it" {
   layout.select(2)
   layout.close(2)
   expect sketch(layout) == "[1] at 0,0 200x204; [4] 3 at 204,0 200x204"
-}
-
-test "closed panes can be reopened in any order" {
-  var layout = workbench(), closed: List<PaneId> = [1, 2, 3, 4]
-  for pane in closed { layout.close(pane) }
-  expect layout.frame().groups.is_empty()
-
-  var expected = workbench()
-  while not closed.is_empty() {
-    pane = closed.remove(each(0..closed.size))
-    layout.reopen(pane)
-    expected.select(pane)
-  }
-
-  expect layout.frame() == expected.frame()
-}
-
-test "a closed pane keeps its place when its neighbors leave" {
-  var layout = workbench()
-  layout.close(4)
-  layout.dock(2, :into(1))
-  layout.remove(3)
-  expect sketch(layout) == "1 [2] at 0,0 404x204"
-  layout.reopen(4)
-  expect sketch(layout) == "1 [2] at 0,0 200x204; [4] at 204,0 200x204"
 }
 
 test "a group's only open tab stays with its closed ones if it's dropped beside itself" {
@@ -246,98 +211,6 @@ test "a closed pane that's docked gives up its old place" {
   expect sketch(layout) == "2 [3] at 0,0 404x100; 4 [1] at 0,104 404x100"
 }
 
-test "a pane that was never docked opens at the right edge" {
-  var layout = workbench()
-  layout.add(5, 0, 0)
-  layout.reopen(5)
-  expect sketch(layout).ends_with("[5] at 304,0 100x204")
-}
-
-// Panes 1 to 3 are added at once, as a tool does at startup, and none is docked.
-fn at_startup() -> Layout {
-  var layout = Layout.new(1000, 600, 4)
-  for pane in 1..=3 { layout.add(pane, 50, 50) }
-  layout
-}
-
-// Pane 1 is docked on the left and pane 2 at the given edge. Pane 3 has never been open.
-fn two_docked(edge: Side) -> Layout {
-  var layout = at_startup()
-  layout.dock(1, :edge(:left))
-  layout.dock(2, :edge(edge))
-  layout
-}
-
-const third_on_the_right = "[1] at 0,0 747x447; [2] at 0,451 747x149; [3] at 751,0 249x600"
-
-test "a first opening takes the whole right edge, beside a pane docked at the bottom" {
-  var layout = two_docked(:bottom)
-  layout.reopen(3)
-  expect sketch(layout) == third_on_the_right
-}
-
-test "a first opening goes to the right of a pane docked at the right edge" {
-  var layout = two_docked(:right)
-  layout.reopen(3)
-  expect sketch(layout) == "[1] at 0,0 557x600; [2] at 561,0 186x600; [3] at 751,0 249x600"
-}
-
-test "first openings line up in the order of opening, and not of adding" {
-  var layout = at_startup()
-  for pane in [3, 2, 1] { layout.reopen(pane) }
-  expect sketch(layout) == "[3] at 0,0 557x600; [2] at 561,0 186x600; [1] at 751,0 249x600"
-}
-
-test "a first opening takes more than a quarter if its minimum needs it" {
-  var layout = two_docked(:bottom)
-  layout.set_minimum(3, 400, 50)
-  layout.reopen(3)
-  expect sketch(layout) == "[1] at 0,0 596x447; [2] at 0,451 596x149; [3] at 600,0 400x600"
-}
-
-test "a first opening ends another pane's maximize" {
-  var layout = two_docked(:bottom)
-  layout.maximize(1)
-  layout.reopen(3)
-  expect layout.maximized_pane() is none and sketch(layout) == third_on_the_right
-}
-
-test "after its first opening, a pane has a place to go back to" {
-  var layout = two_docked(:bottom)
-  layout.reopen(3)
-  drag_nth(edit layout, 1, 800)
-  layout.close(3)
-  layout.reopen(3)
-  expect sketch(layout) == "[1] at 0,0 800x447; [2] at 0,451 800x149; [3] at 804,0 196x600"
-
-  layout.close(3)
-  layout.dock(2, :edge(:right))
-  layout.reopen(3)
-  expect sketch(layout) == "[1] at 0,0 596x600; [3] at 600,0 147x600; [2] at 751,0 249x600"
-}
-
-test "a pane that's removed and added again has a first opening again" {
-  var layout = at_startup()
-  layout.dock(1, :edge(:left))
-  layout.dock(3, :edge(:left))
-  layout.remove(3)
-  layout.add(3, 50, 50)
-  layout.dock(2, :edge(:bottom))
-  layout.reopen(3)
-  expect sketch(layout) == third_on_the_right
-}
-
-test "closing, previewing or a refused drop doesn't use up a first opening" {
-  var layout = at_startup()
-  layout.dock(1, :edge(:left))
-  layout.close(3)
-  _ = layout.preview(3, :into(1))
-  expect layout.dock(3, :into(2)) fails :closed_pane
-  layout.dock(2, :edge(:bottom))
-  layout.reopen(3)
-  expect sketch(layout) == third_on_the_right
-}
-
 test "a maximized pane is alone in the window until it's restored" {
   var layout = workbench()
   layout.maximize(2)
@@ -347,16 +220,6 @@ test "a maximized pane is alone in the window until it's restored" {
   layout.resize(404, 204)
   layout.restore()
   expect layout.frame() == workbench().frame() and layout.maximized_pane() is none
-}
-
-test "closing a maximized pane shows the others, and reopening it maximizes it again" {
-  var layout = workbench()
-  layout.maximize(1)
-  layout.close(1)
-  expect layout.frame().groups.size == 2 and layout.maximized_pane() is none
-  expect layout.maximize(1) fails :closed_pane
-  layout.reopen(1)
-  expect layout.maximized_pane() == 1
 }
 
 test "docking, or selecting another pane, ends a maximize" {
@@ -488,15 +351,6 @@ test "only a divider that's on screen can be dragged" {
 }
 
 test "a window with no open pane has no divider to drag" {
-  var layout = at_startup()
+  var layout = five_panes()
   expect layout.drag(0, 10) fails :unknown_divider
-}
-
-test "a pane that was closed while maximized reopens in its place after a drag" {
-  var layout = workbench()
-  layout.maximize(1)
-  layout.close(1)
-  drag_nth(edit layout, 0, 50)
-  layout.reopen(1)
-  expect sketch(layout) == "[1] at 0,0 200x204; 2 [3] at 204,0 200x50; [4] at 204,54 200x150"
 }

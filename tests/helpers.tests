@@ -26,6 +26,17 @@ pub fn loaded(take layout: Layout, save: Str) -> Layout {
   layout
 }
 
+// Pane 1 is on the left. On the right, tabs 2 and 3 are above pane 4. Each needs 50 by 20.
+pub fn workbench() -> Layout {
+  var layout = Layout.new(404, 204, 4)
+  for pane in 1..=4 { layout.add(pane, 50, 20) }
+  layout.dock(1, :edge(:left))
+  layout.dock(2, beside(1, :right))
+  layout.dock(3, :into(2))
+  layout.dock(4, beside(2, :bottom))
+  layout
+}
+
 // Each pane needs 100 by 100, and none has been open.
 pub fn layout_of(
   panes: [PaneId],
