@@ -222,6 +222,16 @@ test "a maximized pane is alone in the window until it's restored" {
   expect layout.frame() == workbench().frame() and layout.maximized_pane() is none
 }
 
+test "the frame's minimum leaves out the panes behind a maximized one" {
+  var layout = three_tabs()
+  layout.maximize(4)
+  expect layout.frame().minimum == Extent { width: 100, height: 100 }
+  layout.resize(100, 100)
+  layout.restore()
+  expect layout.frame().minimum == Extent { width: 204, height: 100 }
+  expect sketch(layout) == "[4] at 0,0 48x100; 1 2 [3] at 52,0 48x100"
+}
+
 test "docking, or selecting another pane, ends a maximize" {
   var layout = workbench()
   layout.maximize(1)

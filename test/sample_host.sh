@@ -72,6 +72,10 @@ for body in anything 'two\nlines' 'zero\0byte'; do
   expect_same_save
 done
 
+# With a second line after it, even a later version's save is damaged.
+printf 'dock:3:anything:abb416cb.\nmy notes\n' > given
+expect_damage
+
 # Any other file is kept: one that's cut short, has a byte changed, or has more before or after it.
 for at in $(seq 0 $((${#save} - 1))); do
   echo "$save" | head -c "$at" > given

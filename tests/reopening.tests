@@ -4,7 +4,7 @@ import /dock { Layout }
 import /layout/pane { PaneId }
 import /layout/tree { Side }
 import ./helpers {
-  drag_nth, five_panes, layout_of, loaded, sketch, three_tabs, with_tabs, workbench,
+  beside, drag_nth, five_panes, layout_of, loaded, sketch, three_tabs, with_tabs, workbench,
 }
 
 // ## Going back to its place
@@ -32,6 +32,27 @@ test "a closed pane keeps its place when its neighbors leave" {
   expect sketch(layout) == "1 [2] at 0,0 404x204"
   layout.reopen(4)
   expect sketch(layout) == "1 [2] at 0,0 200x204; [4] at 204,0 200x204"
+}
+
+test "a small pane whose neighbors have left reopens with all of the space that they shared" {
+  var layout = three_tabs()
+  layout.dock(5, beside(1, :bottom))
+  drag_nth(edit layout, 1, 500)
+  expect sketch(layout).ends_with("[5] at 204,504 600x100")
+  layout.close(5)
+  for pane in 1..=3 { layout.dock(pane, :into(4)) }
+  layout.reopen(5)
+  expect sketch(layout) == "4 1 2 [3] at 0,0 200x604; [5] at 204,0 600x604"
+}
+
+test "a pane that had no pixels reopens with none" {
+  var layout = three_tabs()
+  layout.set_minimum(4, 0, 0)
+  drag_nth(edit layout, 0, 0)
+  layout.close(4)
+  layout.select(1)
+  layout.reopen(4)
+  expect sketch(layout) == "[4] at 0,0 0x604; [1] 2 3 at 4,0 800x604"
 }
 
 // ## Coming to the front
@@ -322,6 +343,33 @@ test "a restore counts if it ends a closed pane's maximize" {
   expect layout.maximized_pane() is none and sketch(layout) == with_tabs("1 [2] 3")
 }
 
+test "a drag counts even if it moves nothing" {
+  var layout = three_tabs(closed: [2])
+  drag_nth(edit layout, 0, 200)
+  layout.reopen(2)
+  expect sketch(layout) == with_tabs("1 [2] 3")
+  expect layout.frame().dividers == three_tabs().frame().dividers
+}
+
+test "only the latest of two closes can be undone" {
+  var layout = three_tabs(closed: [1, 2])
+  layout.reopen(2)
+  expect sketch(layout) == with_tabs("2 [3]")
+  layout.reopen(1)
+  expect sketch(layout) == with_tabs("[1] 2 3")
+}
+
+test "reopening at once doesn't end the maximize of another pane that's closed" {
+  var layout = three_tabs()
+  layout.maximize(2)
+  layout.close(2)
+  layout.close(4)
+  layout.reopen(4)
+  expect layout.maximized_pane() is none and sketch(layout) == with_tabs("1 [3]")
+  layout.reopen(2)
+  expect layout.maximized_pane() == 2 and sketch(layout) == "[2] at 0,0 804x604"
+}
+
 // ## After a load
 
 test "a pane whose place came from a save is shown, and loading reopens nothing" {
@@ -359,4 +407,13 @@ test "the pane that a save of version 2 names as just closed is like any other c
   expect layout.save() == "dock:1:4/1,2,3/h1,3:1,3,4:1,2,3,4:4:52625336."
   layout.reopen(2)
   expect layout.maximized_pane() is none and sketch(layout) == with_tabs("1 [2] 3")
+}
+
+test "the pane that a save of version 2 names reopens maximized if it was closed that way" {
+  var layout = three_tabs()
+  layout.load("dock:2:4/1,2,3/h1,3:1,3,4:1,2,3,4:2:2:1a4b2a52.")
+  expect layout.maximized_pane() is none and sketch(layout) == with_tabs("1 [3]")
+  layout.reopen(2)
+  expect layout.maximized_pane() == 2
+  expect layout.save() == "dock:1:4/1,2,3/h1,3:1,2,3,4:1,3,4,2:2:e3e1de2a."
 }
