@@ -4,7 +4,7 @@ set -eu
 
 copy=$(mktemp -d)
 trap 'rm -rf "$copy"' EXIT
-cp -R package.stet dock.stet proved.stet layout proofs save "$copy"
+cp -R package.stet dock.stet proved.stet claims layout proofs save "$copy"
 cd "$copy"
 
 prove_the_load() {
