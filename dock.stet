@@ -245,7 +245,7 @@ export fn Layout.dock(edit self, pane: PaneId, drop: Drop) fails Problem {
     every id: PaneId { @should_show(id) == (id == pane or (old self).is_open(id)) }
   }
 
-  claim if succeeds { @maximized is none and @has_selected(old self, pane) }
+  claim if succeeds { @maximized is none and @has_selected_since(old self, pane) }
   claim if succeeds { @just_closed is none }
   claim keeps_places(@tree, old @tree, pane)
 
@@ -319,7 +319,7 @@ export fn Layout.reopen(edit self, pane: PaneId) fails Problem {
   spec selects = not (old self).is_open(pane) and not (old self).was_just_closed(pane)
   claim if (old self).is_open(pane) { identical(self, old self) }
   claim (old self).is_open(pane) or fails or @just_closed is none
-  claim if succeeds and selects { @has_selected(old self, pane) }
+  claim if succeeds and selects { @has_selected_since(old self, pane) }
   claim selects or every id: PaneId { selected_at(@panes, id) == selected_at(old @panes, id) }
   claim if succeeds {
     @maximized == if selects and old @maximized != pane { none } else { old @maximized }
@@ -340,7 +340,7 @@ export fn Layout.reopen(edit self, pane: PaneId) fails Problem {
 // Brings an open pane to the front of its group, and restores any other pane that's maximized.
 export fn Layout.select(edit self, pane: PaneId) fails Problem {
   claim fails == not (old self).is_open(pane)
-  claim if fails { identical(self, old self) } else { @has_selected(old self, pane) }
+  claim if fails { identical(self, old self) } else { @has_selected_since(old self, pane) }
   claim if succeeds {
     @maximized == if old @maximized == pane { pane } else { none }
   }
@@ -511,7 +511,7 @@ export fn Layout.frame(self) -> Frame {
 export fn Layout.save(self) -> Text {
   claim is_printable(result) and is_intact(result)
   claim unseal(result) is some(sealed) and sealed.version == "1".bytes
-  claim read_save(result) returns saved and @is_saved_as(saved)
+  claim read_save(result) returns saved and @is_captured_in(saved)
 
   arrangement = capture(@tree, @panes, @maximized)
   prove every id: PaneId { arrangement.status_of(id) == @status_of(id) }
@@ -519,7 +519,7 @@ export fn Layout.save(self) -> Text {
     arrangement.selected.has(id) == (selected_at(@panes, id) > 0)
   }
 
-  prove @is_saved_as(arrangement)
+  prove @is_captured_in(arrangement)
   seal(version_of(arrangement), write_body(arrangement))
 }
 
@@ -540,7 +540,7 @@ export fn Layout.load(edit self, save: [u8]) fails Problem {
   claim terminates
 
   claim if read_save(save) fails problem { fails problem } else { succeeds }
-  claim if read_save(save) returns arrangement { @has_loaded(arrangement) }
+  claim if read_save(save) returns arrangement { @is_rebuilt_from(arrangement) }
 
   arrangement = read_save(save)
   reset_panes(edit @panes, arrangement)

@@ -18,7 +18,7 @@ pub fn reopening_undoes_closing(before: Layout, pane: PaneId) -> ProofOnly<Bool>
   var layout = copy before
   layout.close(pane)
   layout.reopen(pane)
-  proof_only(layout.is_back_to(before))
+  proof_only(identical(layout, before.with_at_once_ended()))
 }
 
 // That still holds after any number of requests that don't count. So the order of selections is as
@@ -43,7 +43,7 @@ pub fn reopening_at_once_undoes_closing(
   }
 
   layout.reopen(pane) catch _ { return proof_only(has_counted) }
-  proof_only(has_counted or layout.is_back_to(before))
+  proof_only(has_counted or identical(layout, before.with_at_once_ended()))
 }
 
 // Each call that can change a layout, with its arguments.
@@ -114,7 +114,7 @@ pub fn reopening_after_a_load_shows_the_pane(
   var layout = copy loaded
   layout.reopen(pane)
   is_shown = reopening_shows_the_pane(loaded, pane)
-  proof_only(loaded.is_open(pane) or is_shown and layout.has_selected(loaded, pane))
+  proof_only(loaded.is_open(pane) or is_shown and layout.has_selected_since(loaded, pane))
 }
 
 // **A first opening is a drop at the right edge,** whatever came before it.
@@ -157,7 +157,7 @@ pub fn restoring_undoes_maximizing(before: Layout, pane: PaneId) -> ProofOnly<Bo
   restored.restore()
   layout.maximize(pane)
   layout.restore()
-  proof_only(layout.is_back_to(restored))
+  proof_only(identical(layout, restored.with_at_once_ended()))
 }
 
 // **The preview doesn't lie.** It's refused just when the drop is, and otherwise has the same
@@ -182,12 +182,12 @@ pub fn loading_undoes_saving(saved: Layout, before: Layout) -> ProofOnly<Bool> f
 
   var layout = copy before
   layout.load(saved.save())
-  prove layout.has_selections_of(saved)
-  prove layout.is_arranged_as(saved)
+  prove layout.has_same_selection_order(saved)
+  prove layout.has_same_arrangement(saved)
   proof_only(
-    layout.is_arranged_as(saved)
-      and layout.has_setup_of(before)
-      and (not before.has_setup_of(saved) or layout.has_outline_of(saved))
+    layout.has_same_arrangement(saved)
+      and layout.has_same_setup(before)
+      and (not before.has_same_setup(saved) or layout.has_same_outline(saved))
   )
 }
 

@@ -1,5 +1,4 @@
-// The terms that the claims about a layout use, in dock.stet and proved.stet. None of this is
-// built.
+// The terms that the claims in dock.stet and proved.stet use. None of this is built.
 
 part of dock
 
@@ -41,18 +40,16 @@ pub spec fn Layout.was_never_opened(self, pane: PaneId) -> Bool {
 // Whether reopening this pane now would be "at once".
 pub spec fn Layout.was_just_closed(self, pane: PaneId) -> Bool { @just_closed == pane }
 
-// Whether it's the same as `other` in every way, except that no pane has just been closed.
-pub spec fn Layout.is_back_to(self, other: Layout) -> Bool {
-  identical(self, Layout { ..other, just_closed: none })
-}
+// Returns the same layout, except that no pane has just been closed.
+pub spec fn Layout.with_at_once_ended(self) -> Layout { Layout { ..self, just_closed: none } }
 
 // A tab that's hidden behind a maximized pane counts as open.
 pub spec fn Layout.is_only_open_tab(self, pane: PaneId) -> Bool {
   @is_open(pane) and is_lone_tab(@tree, pane, @panes)
 }
 
-// Whether `pane` is now the latest to be selected, and the others are in the order that they were.
-pub spec fn Layout.has_selected(self, before: Layout, pane: PaneId) -> Bool {
+// Whether `pane`, and no other, has been selected since `before`. So it's now the latest.
+pub spec fn Layout.has_selected_since(self, before: Layout, pane: PaneId) -> Bool {
   every id: PaneId {
     id == pane
       or selected_at(before.panes, id) == selected_at(@panes, id) < selected_at(@panes, pane)
@@ -79,8 +76,8 @@ spec fn Layout.divider_position(self, divider: DividerId) -> Int {
 
 // ## A layout and what a save holds
 
-// Whether an arrangement has all that a save of this layout has to.
-spec fn Layout.is_saved_as(self, arrangement: Arrangement) -> Bool {
+// What saving promises: the arrangement has all that a save of this layout has to.
+spec fn Layout.is_captured_in(self, arrangement: Arrangement) -> Bool {
   (every kept: Panes {
     outline_from(arrangement.steps, kept) == outline(with_only(@tree, kept))
   })
@@ -95,8 +92,8 @@ spec fn Layout.is_saved_as(self, arrangement: Arrangement) -> Bool {
     and arrangement.maximized == @maximized
 }
 
-// Whether the layout is what an arrangement gives for its panes.
-spec fn Layout.has_loaded(self, arrangement: Arrangement) -> Bool {
+// What loading promises: the layout is what the arrangement gives for its panes.
+spec fn Layout.is_rebuilt_from(self, arrangement: Arrangement) -> Bool {
   outline(@tree) == outline_from(arrangement.steps, @panes)
     and (every id, state in @panes {
       state.status == arrangement.status_of(id)
@@ -115,15 +112,15 @@ pub spec fn Layout.is_listed_as(self, listed: [SavedPane]) -> Bool {
 // ## A loaded layout and the one that was saved
 
 // Whether it has the arrangement of `saved`, as far as it has the same panes.
-pub spec fn Layout.is_arranged_as(self, saved: Layout) -> Bool {
+pub spec fn Layout.has_same_arrangement(self, saved: Layout) -> Bool {
   outline(@tree) == outline(with_only(saved.tree, @panes))
     and (every id, state in @panes { state.status == saved.status_of(id) })
-    and @has_selections_of(saved)
+    and @has_same_selection_order(saved)
     and @maximized == if saved.maximized is some(id) and @panes.has(id) { id } else { none }
 }
 
 // Whether the same panes have been selected, in the same order.
-pub spec fn Layout.has_selections_of(self, saved: Layout) -> Bool {
+pub spec fn Layout.has_same_selection_order(self, saved: Layout) -> Bool {
   every one: PaneId, other: PaneId {
     if @panes.has(one) and @panes.has(other) {
       (selected_at(@panes, one) == 0) == (selected_at(saved.panes, one) == 0)
@@ -134,13 +131,13 @@ pub spec fn Layout.has_selections_of(self, saved: Layout) -> Bool {
 }
 
 // Whether it has the same window, thickness, panes and minimums.
-pub spec fn Layout.has_setup_of(self, other: Layout) -> Bool {
+pub spec fn Layout.has_same_setup(self, other: Layout) -> Bool {
   @window == other.window
     and @divider_thickness == other.divider_thickness
     and every id: PaneId { @pane_minimum(id) == other.pane_minimum(id) }
 }
 
 // Whether it has the same groups, splits and proportions, whatever the dividers' ids.
-pub spec fn Layout.has_outline_of(self, other: Layout) -> Bool {
+pub spec fn Layout.has_same_outline(self, other: Layout) -> Bool {
   outline(@tree) == outline(other.tree)
 }
