@@ -70,7 +70,13 @@ pub type Layout {
   tree: Tree = :group([]),
   // It has no effect while its pane is closed, but it's kept so that reopening undoes closing.
   maximized: PaneId? = none,
-  // The pane that was closed last, for as long as reopening it would be "at once".
+  // The pane that was closed last, for as long as reopening it would be "at once". Each request
+  // that counts clears this, apart from a close, which sets it. They all count, even if they move
+  // nothing, except for these:
+  // - one that's refused, or only reads
+  // - closing a closed pane, or reopening an open one
+  // - resizing to the same size, or setting a minimum to what it already is
+  // - restoring when there's no maximize, not even a closed pane's
   just_closed: PaneId? = none,
   next_divider: DividerId = 0,
   selections: Int = 0,
@@ -111,7 +117,7 @@ pub type Layout {
   }
 
   // No other request makes a pane come or go.
-  claim every method except [remove, dock, close, reopen, open_at, load] {
+  claim every method except [remove, dock, close, reopen, load] {
     every id: PaneId { @is_open(id) == (old self).is_open(id) }
   }
 
@@ -129,9 +135,7 @@ pub type Layout {
 
   // **A closed pane keeps its place.** Only these requests move a pane or a divider, and their own
   // claims say what they leave alone.
-  claim every method except [remove, dock, reopen, open_at, drag, load] {
-    identical(@tree, old @tree)
-  }
+  claim every method except [remove, dock, reopen, drag, load] { identical(@tree, old @tree) }
 
   // Only these requests start or end a maximize.
   claim every method except [remove, dock, reopen, select, maximize, restore, drag, load] {
@@ -140,6 +144,11 @@ pub type Layout {
 
   // Only a close makes a pane count as just closed.
   claim every method except [close] { @just_closed is none or @just_closed == old @just_closed }
+
+  // Every other request always counts. These five say in their own claims when they do.
+  claim every method except [close, reopen, resize, set_minimum, restore] {
+    fails or @just_closed is none
+  }
 
 // ## The calls that C makes
 
@@ -179,7 +188,6 @@ export fn Layout.add(edit self, pane: PaneId, min_width: Int, min_height: Int) f
   claim if fails { identical(self, old self) }
   claim identical(self, Layout { ..old self, panes: @panes, just_closed: @just_closed })
   claim if succeeds { @has_new_minimum(old self, pane, min_width, min_height) }
-  claim if succeeds { @just_closed is none }
   claim if succeeds {
     every id: PaneId {
       @was_never_opened(id) == (id == pane or (old self).was_never_opened(id))
@@ -198,7 +206,6 @@ export fn Layout.remove(edit self, pane: PaneId) fails Problem {
   claim fails == not (old @panes).has(pane)
   claim if fails { identical(self, old self) }
   claim not @panes.has(pane)
-  claim if succeeds { @just_closed is none }
   claim keeps_places(@tree, old @tree, pane)
   claim every id: PaneId {
     id == pane or identical(@panes.get(id), (old @panes).get(id))
@@ -246,7 +253,6 @@ export fn Layout.dock(edit self, pane: PaneId, drop: Drop) fails Problem {
   }
 
   claim if succeeds { @maximized is none and @has_selected_since(old self, pane) }
-  claim if succeeds { @just_closed is none }
   claim keeps_places(@tree, old @tree, pane)
 
   // **A lone tab stays in its group,** and any other drop goes where it was asked to.
@@ -254,7 +260,16 @@ export fn Layout.dock(edit self, pane: PaneId, drop: Drop) fails Problem {
   claim if stays { identical(@tree, old @tree) }
   claim if succeeds and not stays { has_landed(@tree, old @tree, pane, drop) }
 
-  @open_at(pane, drop)
+  if drop.target() is some(target) { @check_open(target) }
+  edit state = @panes.get(pane) else fail :unknown_pane
+  state.status = :open
+  if not stays_in_group(@tree, pane, drop, @panes) {
+    @tree = docked(@tree, pane, drop, @next_divider)
+    @next_divider += 1
+  }
+
+  // This can't be left to `select`, which mustn't be given an open pane that's "just closed".
+  @just_closed = none
   @maximized = none
   @select(pane)
 }
@@ -328,8 +343,8 @@ export fn Layout.reopen(edit self, pane: PaneId) fails Problem {
   edit state = @panes.get(pane) else fail :unknown_pane
   match state.status {
     :open => return
+    :never_opened => return @dock(pane, :edge(:right))
     :closed => state.status = :open
-    :never_opened => @open_at(pane, :edge(:right))
   }
 
   // **Closing is safe,** so a pane that's reopened at once is left just as it was.
@@ -344,8 +359,6 @@ export fn Layout.select(edit self, pane: PaneId) fails Problem {
   claim if succeeds {
     @maximized == if old @maximized == pane { pane } else { none }
   }
-
-  claim if succeeds { @just_closed is none }
 
   @check_open(pane)
   @just_closed = none
@@ -390,7 +403,6 @@ export fn Layout.maximized_pane(self) -> PaneId? {
 export fn Layout.drag(edit self, divider: DividerId, position: Int) fails Problem {
   claim fails == ((old self).divider_axis(divider) is none)
   claim if fails { identical(self, old self) } else { @maximized is none }
-  claim if succeeds { @just_closed is none }
 
   // The panes, the tabs and the groups stay as they were, and so does any split that's off screen.
   claim identical(@panes, old @panes)
@@ -528,7 +540,7 @@ export fn Layout.save(self) -> Text {
 // been added. Every divider gets a new id, and any closed pane is shown when it's reopened. `save`
 // may be any bytes at all.
 export fn Layout.load(edit self, save: [u8]) fails Problem {
-  claim if fails { identical(self, old self) } else { @just_closed is none }
+  claim if fails { identical(self, old self) }
 
   // No divider has an id that the host may have kept.
   claim if succeeds {
@@ -594,18 +606,6 @@ export fn Layout.is_open(self, pane: PaneId) -> Bool { @panes.get(pane)?.status 
 fn Layout.on_screen(self) -> Node? {
   if @maximized_pane() is some(pane) { return leaf_of([pane], @panes) }
   open_part(@tree, @panes, @divider_thickness)
-}
-
-// Opens a pane at `drop`, which becomes its place unless it stays in its group.
-fn Layout.open_at(edit self, pane: PaneId, drop: Drop) fails Problem {
-  if drop.target() is some(target) { @check_open(target) }
-  edit state = @panes.get(pane) else fail :unknown_pane
-  state.status = :open
-  @just_closed = none
-  if stays_in_group(@tree, pane, drop, @panes) { return }
-
-  @tree = docked(@tree, pane, drop, @next_divider)
-  @next_divider += 1
 }
 
 fn Layout.check_open(self, pane: PaneId) fails Problem {
