@@ -25,11 +25,12 @@ import ./layout/visible {
   ratios_reach_the_screen,
 }
 import ./save/arrangement { Arrangement, tabs_of, times_placed, turn_of }
-import ./save/body { is_known_version, read_body, version_of, write_body }
+import ./save/body { read_body, saved_version, write_body }
 import ./save/capture { capture }
 import ./save/envelope { is_intact, is_printable, seal, unseal }
 import ./save/outline { outline, outline_from, with_only }
 import ./save/rebuild { out_of_divider_ids, rebuild_tree, reset_panes }
+import ./save/version_2 { read_old_body }
 
 // Why a request was refused. A refused request changes nothing.
 pub type Problem =
@@ -532,7 +533,7 @@ export fn Layout.save(self) -> Text {
   }
 
   prove @is_captured_in(arrangement)
-  seal(version_of(arrangement), write_body(arrangement))
+  seal(saved_version, write_body(arrangement))
 }
 
 // Replaces the whole arrangement with a save's, and keeps the window, the panes and their minimums.
@@ -589,6 +590,8 @@ export fn saved_panes(save: [u8]) -> List<SavedPane> fails Problem {
   arrangement = read_save(save)
   open = Set.of(arrangement.open)
   ids = tabs_of(arrangement.steps).sorted()
+  prove every id: PaneId { ids.count_of(id) <= 1 }
+  prove every at in 1..ids.size { ids[at - 1] < ids[at] }
   listed = ids.map(id => SavedPane { id, is_open: open.has(id) })
   prove every id: PaneId { ids.has(id) == (times_placed(arrangement.steps, id) > 0) }
   prove every id: PaneId { not open.has(id) or ids.has(id) }
@@ -622,10 +625,15 @@ fn read_save(save: [u8]) -> Arrangement fails Problem {
       and sealed.version != "2".bytes)
 
   contents = unseal(save) else fail :damaged_save
-  if not is_known_version(contents.version) { fail :later_version }
-  arrangement = read_body(contents.body) else fail :damaged_save
-  if contents.version != version_of(arrangement).bytes { fail :damaged_save }
-  arrangement
+  arrangement = if contents.version == saved_version.bytes {
+    read_body(contents.body)
+  } else if contents.version == "2".bytes {
+    read_old_body(contents.body)
+  } else {
+    fail :later_version
+  }
+
+  arrangement else fail :damaged_save
 }
 
 // The exports take any number and refuse a bad one, since C would abort on a range in a signature.

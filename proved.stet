@@ -5,7 +5,7 @@ import ./dock { Layout, Problem, saved_panes }
 import ./layout/pane { PaneId, Panes }
 import ./layout/tree { Beside, DividerId, Drop, Side }
 import ./save/arrangement { Arrangement, splits_in }
-import ./save/body { version_of, write_body }
+import ./save/body { write_body }
 import ./save/envelope { addition_is_noticed, change_is_noticed, cut_is_noticed, seal }
 import ./save/rebuild { rebuild_tree }
 
@@ -191,12 +191,20 @@ pub fn loading_undoes_saving(saved: Layout, before: Layout) -> ProofOnly<Bool> f
   )
 }
 
-// **A save outlasts its release.** Any possible arrangement loads, in either version of the format.
-pub fn every_version_loads(saved: Arrangement, before: Layout) fails Problem {
+// **A save outlasts its release.** Any possible arrangement loads in version 1.
+pub fn version_1_loads(saved: Arrangement, before: Layout) fails Problem {
   claim if saved.is_possible() { succeeds }
 
   var layout = copy before
-  layout.load(seal(version_of(saved), write_body(saved)))
+  layout.load(seal("1", write_body(saved)))
+}
+
+// So does one that an earlier release wrote in version 2, which also names a closed pane.
+pub fn version_2_loads(saved: Arrangement, pane: PaneId, before: Layout) fails Problem {
+  claim if saved.is_possible() and saved.status_of(pane) is :closed { succeeds }
+
+  var layout = copy before
+  layout.load(seal("2", "{write_body(saved)}:{pane}"))
 }
 
 // `load` may only panic by running out of dividers' ids, and that takes a count that reaches 2^63.

@@ -17,8 +17,6 @@ pub data Arrangement {
   selected: List<PaneId>,
   // It may be closed.
   maximized: PaneId?,
-  // Only version 2 has this, which an earlier release wrote. It's checked, and then ignored.
-  just_closed: PaneId? = none,
 }
 
 // How many times these steps place a pane.
@@ -54,7 +52,6 @@ pub spec fn Arrangement.is_possible(self) -> Bool {
     and (every id: PaneId { @selected.count_of(id) <= times_placed(@steps, id) })
     and @open.is_sorted()
     and (if @maximized is some(id) { times_placed(@steps, id) > 0 } else { true })
-    and (if @just_closed is some(id) { @status_of(id) is :closed } else { true })
 }
 
 pub spec fn Arrangement.status_of(self, id: PaneId) -> Status {
@@ -93,7 +90,6 @@ pub fn Arrangement.is_valid(self) -> Bool {
     and @open.is_sorted()
     and is_subset(@selected, placed)
     and (if @maximized is some(pane) { placed.has(pane) } else { true })
-    and (if @just_closed is some(pane) { placed.has(pane) and not @open.has(pane) } else { true })
 }
 
 // Whether each of `panes` is placed, and is listed only once.

@@ -1,5 +1,5 @@
-// The body of a save, which is `STEPS:OPEN:SELECTED:MAXIMIZED` in version 1. Version 2 adds
-// `:JUST_CLOSED`, and is no longer saved. README.md describes them.
+// The body of every save that's written today: `STEPS:OPEN:SELECTED:MAXIMIZED`. README.md describes
+// it.
 
 part proofs/spelling
 
@@ -7,22 +7,16 @@ import /layout/geometry { Axis, Pixels }
 import /layout/share { Ratio }
 import ./arrangement { Arrangement, Cut, Step, are_sound }
 
-// A release that changes the body has to add a version, and still read each earlier one.
-pub fn is_known_version(version: [u8]) -> Bool { version == "1".bytes or version == "2".bytes }
-
-// A save has the earliest version that can hold it, so that older releases load all that they can.
-pub fn version_of(arrangement: Arrangement) -> Text {
-  if arrangement.just_closed is none { "1" } else { "2" }
-}
+// A release that changes the body has to add a version, and still read each earlier one. The next
+// is 3, since 2 has been used.
+pub const saved_version = "1"
 
 pub fn write_body(arrangement: Arrangement) -> Text {
   claim result == body_text(arrangement)
 
   steps = arrangement.steps.map(write_step).join("/")
   maximized = if arrangement.maximized is some(pane) { "{pane}" } else { "" }
-  body =
-    "{steps}:{write_numbers(arrangement.open)}:{write_numbers(arrangement.selected)}:{maximized}"
-  if arrangement.just_closed is some(pane) { "{body}:{pane}" } else { body }
+  "{steps}:{write_numbers(arrangement.open)}:{write_numbers(arrangement.selected)}:{maximized}"
 }
 
 fn write_step(step: Step) -> Text {
@@ -59,14 +53,12 @@ fn parse(body: [u8]) -> Arrangement? {
     if are_sound(saved.steps) and body == body_text(saved) { result == saved }
   }
 
-  fields = body.split(':').list()
-  [steps, open, selected, maximized, ..] = fields else return none
+  [steps, open, selected, maximized] = body.split(':').list() else return none
   Arrangement {
     steps: try parse_steps(steps),
     open: try parse_numbers(open),
     selected: try parse_numbers(selected),
     maximized: if maximized.is_empty() { none } else { try maximized.to_int() },
-    just_closed: if fields.get(4) is some(pane) { try pane.to_int() } else { none },
   }
 }
 

@@ -33,6 +33,7 @@ test "a body that's malformed is refused" {
     "",
     "1::",
     "1::::",
+    "1,2:1:::2",
     "x:::",
     "1,:::",
     "1/:::",
@@ -69,22 +70,4 @@ test "no pane is placed, open or selected twice" {
 
 test "a pane needs a place to be open, selected or maximized" {
   expect read_body(each("1:2::", "1::2:", "1:::2", ":::0")) is none
-}
-
-test "a pane that was just closed is written and read as a fifth field" {
-  arrangement = Arrangement {
-    steps: [:group([1, -2])],
-    open: [1],
-    selected: [],
-    maximized: none,
-    just_closed: -2,
-  }
-
-  expect write_body(arrangement) == "1,-2:1:::-2"
-  expect read_body("1,-2:1:::-2") == arrangement
-}
-
-test "the fifth field is the last, and is one closed pane that has a place" {
-  field = each("", "1", "3", "02", "2,2", "x", "2:", "2:2")
-  expect read_body("1,2:1:::{field}") is none
 }

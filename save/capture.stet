@@ -10,7 +10,7 @@ pub fn capture(tree: Tree, panes: Panes, maximized: PaneId?) -> Arrangement {
   proved require every id: PaneId { places(tree, id) <= 1 }
   proved require if maximized is some(id) { places(tree, id) > 0 }
 
-  claim result.is_possible() and result.maximized == maximized and result.just_closed is none
+  claim result.is_possible() and result.maximized == maximized
   claim every id: PaneId { times_placed(result.steps, id) == places(tree, id) }
   claim every kept: Panes {
     outline_from(result.steps, kept) == outline(with_only(tree, kept))

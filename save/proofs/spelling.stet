@@ -8,7 +8,7 @@ spec fn is_in_step(byte: u8) -> Bool {
   is_in_number(byte) or byte == ',' or byte == 'h' or byte == 'v'
 }
 
-spec fn number_text(number: Int) -> [u8] {
+pub spec fn number_text(number: Int) -> [u8] {
   claim result.size > 0 and every byte in result { is_in_number(byte) }
   claim parsed_int(result) == number by { int_reads_back(number, 0) }
 
@@ -52,7 +52,7 @@ spec fn fields_of(arrangement: Arrangement) -> [[u8]] {
     numbers_text(arrangement.open),
     numbers_text(arrangement.selected),
     if arrangement.maximized is some(pane) { number_text(pane) } else { [] },
-  ] + if arrangement.just_closed is some(pane) { [number_text(pane)] } else { [] }
+  ]
 }
 
 pub spec fn body_text(arrangement: Arrangement) -> [u8] {
