@@ -548,7 +548,8 @@ export fn Layout.load(edit self, save: [u8]) fails Problem {
     every id: DividerId { id >= old @next_divider or splits(@tree, id) == 0 }
   }
 
-  // No bytes abort the host. The exception is for the count of dividers reaching 2^63.
+  // No bytes abort the host. This is only whole with `rebuilding_never_panics` in proved.stet,
+  // which shows that the exception takes a count of dividers that reaches 2^63.
   claim never panics except [out_of_divider_ids]
   claim terminates
 

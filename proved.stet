@@ -1,6 +1,8 @@
 // Rules that span several of a host's calls. Each function makes those calls, and its claim is
 // proved for every layout.
 
+part claims/request
+
 import ./dock { Layout, Problem, saved_panes }
 import ./layout/pane { PaneId, Panes }
 import ./layout/tree { Beside, DividerId, Drop, Side }
@@ -9,20 +11,63 @@ import ./save/body { write_body }
 import ./save/envelope { addition_is_noticed, change_is_noticed, cut_is_noticed, seal }
 import ./save/rebuild { rebuild_tree }
 
-// **Closing is safe.** All of the layout is as it was, and not just what's on screen. A pane that
-// was closed before this one can no longer be reopened "at once", since these requests came
-// between.
-pub fn reopening_undoes_closing(before: Layout, pane: PaneId) -> ProofOnly<Bool> fails Problem {
+// ## Docking
+
+// **The preview doesn't lie.** It's refused just when the drop is, and otherwise has the same
+// frame.
+pub fn preview_matches_drop(before: Layout, pane: PaneId, drop: Drop) -> Bool {
+  claim result
+
+  var layout = copy before
+  layout.dock(pane, drop) catch problem {
+    _ = before.preview(pane, drop) catch same { return same == problem }
+    return false
+  }
+
+  preview = before.preview(pane, drop) catch _ { return false }
+  preview.frame == layout.frame()
+}
+
+// **A lone tab stays in its group.** Dropping it beside itself only ends any maximize and selects
+// it, so every closed pane reopens where it would have, whatever the user does in between.
+pub fn lone_drop_only_selects(before: Layout, pane: PaneId, side: Side) -> ProofOnly<Bool>
+    fails Problem {
+  claim if before.is_only_open_tab(pane) { succeeds and result }
+
+  var dropped = copy before, layout = copy before
+  dropped.dock(pane, :beside(Beside { pane, side }))
+  layout.restore()
+  layout.select(pane)
+  proof_only(identical(layout, dropped))
+}
+
+// ## Selecting and maximizing
+
+// A pane that's selected is the one that the user sees in its group.
+pub fn selecting_shows_the_pane(before: Layout, pane: PaneId) -> Bool fails Problem {
   claim if before.is_open(pane) { succeeds and result }
 
   var layout = copy before
-  layout.close(pane)
-  layout.reopen(pane)
-  proof_only(identical(layout, before.with_at_once_ended()))
+  layout.select(pane)
+  layout.frame().groups.any(group => group.front == pane)
 }
 
-// That still holds after any number of requests that don't count. So the order of selections is as
-// it was too.
+// Maximizing a pane disturbs nothing behind it, though it ends "at once".
+pub fn restoring_undoes_maximizing(before: Layout, pane: PaneId) -> ProofOnly<Bool> fails Problem {
+  claim if before.is_open(pane) { succeeds and result }
+
+  var restored = copy before, layout = copy before
+  restored.restore()
+  layout.maximize(pane)
+  layout.restore()
+  proof_only(identical(layout, restored.with_at_once_ended()))
+}
+
+// ## Reopening
+
+// **Closing is safe,** with any number of requests between that don't count, or none. All of the
+// layout is as it was, including the order of selections, and not just what's on screen. The one
+// difference is that an earlier close can no longer be undone "at once".
 pub fn reopening_at_once_undoes_closing(
   before: Layout,
   pane: PaneId,
@@ -46,52 +91,6 @@ pub fn reopening_at_once_undoes_closing(
   proof_only(has_counted or identical(layout, before.with_at_once_ended()))
 }
 
-// Each call that can change a layout, with its arguments.
-pub type Request =
-  | resize((Int, Int))
-  | add((PaneId, Int, Int))
-  | remove(PaneId)
-  | set_minimum((PaneId, Int, Int))
-  | dock((PaneId, Drop))
-  | close(PaneId)
-  | reopen(PaneId)
-  | select(PaneId)
-  | maximize(PaneId)
-  | restore
-  | drag((DividerId, Int))
-  | load(List<u8>)
-
-fn Request.make(self, edit layout: Layout) fails Problem {
-  claim if fails or @is_idle_in(old layout) { identical(layout, old layout) }
-
-  match self {
-    :resize((width, height)) => layout.resize(width, height)
-    :add((pane, width, height)) => layout.add(pane, width, height)
-    :remove(pane) => layout.remove(pane)
-    :set_minimum((pane, width, height)) => layout.set_minimum(pane, width, height)
-    :dock((pane, drop)) => layout.dock(pane, drop)
-    :close(pane) => layout.close(pane)
-    :reopen(pane) => layout.reopen(pane)
-    :select(pane) => layout.select(pane)
-    :maximize(pane) => layout.maximize(pane)
-    :restore => layout.restore()
-    :drag((divider, position)) => layout.drag(divider, position)
-    :load(save) => layout.load(save)
-  }
-}
-
-// Whether it's one of the requests that don't count, even though they succeed.
-spec fn Request.is_idle_in(self, layout: Layout) -> Bool {
-  match self {
-    :resize((width, height)) => layout.has_window(width, height)
-    :set_minimum((pane, width, height)) => layout.has_minimum(pane, width, height)
-    :close(pane) => not layout.is_open(pane)
-    :reopen(pane) => layout.is_open(pane)
-    :restore => not layout.has_maximize()
-    else => false
-  }
-}
-
 // **A reopened pane is shown.** It's the one that the user sees in its group.
 pub fn reopening_shows_the_pane(before: Layout, pane: PaneId) -> Bool fails Problem {
   claim if succeeds and not before.is_open(pane) and not before.was_just_closed(pane) { result }
@@ -101,7 +100,8 @@ pub fn reopening_shows_the_pane(before: Layout, pane: PaneId) -> Bool fails Prob
   layout.frame().groups.any(group => group.front == pane)
 }
 
-// After any load, that holds for every closed pane, whatever came before the load or the save.
+// After any load, every closed pane is shown when it's reopened, whatever came before the load or
+// the save.
 pub fn reopening_after_a_load_shows_the_pane(
   before: Layout,
   save: [u8],
@@ -127,56 +127,12 @@ pub fn first_opening_matches_drop(before: Layout, pane: PaneId) -> ProofOnly<Boo
   proof_only(identical(layout, dropped))
 }
 
-// **A lone tab stays in its group.** Dropping it beside itself only ends any maximize and selects
-// it, so every closed pane reopens where it would have, whatever the user does in between.
-pub fn lone_drop_only_selects(before: Layout, pane: PaneId, side: Side) -> ProofOnly<Bool>
-    fails Problem {
-  claim if before.is_only_open_tab(pane) { succeeds and result }
-
-  var dropped = copy before, layout = copy before
-  dropped.dock(pane, :beside(Beside { pane, side }))
-  layout.restore()
-  layout.select(pane)
-  proof_only(identical(layout, dropped))
-}
-
-// A pane that's selected is the one that the user sees in its group.
-pub fn selecting_shows_the_pane(before: Layout, pane: PaneId) -> Bool fails Problem {
-  claim if before.is_open(pane) { succeeds and result }
-
-  var layout = copy before
-  layout.select(pane)
-  layout.frame().groups.any(group => group.front == pane)
-}
-
-// Maximizing a pane disturbs nothing behind it, though it ends "at once".
-pub fn restoring_undoes_maximizing(before: Layout, pane: PaneId) -> ProofOnly<Bool> fails Problem {
-  claim if before.is_open(pane) { succeeds and result }
-
-  var restored = copy before, layout = copy before
-  restored.restore()
-  layout.maximize(pane)
-  layout.restore()
-  proof_only(identical(layout, restored.with_at_once_ended()))
-}
-
-// **The preview doesn't lie.** It's refused just when the drop is, and otherwise has the same
-// frame.
-pub fn preview_matches_drop(before: Layout, pane: PaneId, drop: Drop) -> Bool {
-  claim result
-
-  var layout = copy before
-  layout.dock(pane, drop) catch problem {
-    _ = before.preview(pane, drop) catch same { return same == problem }
-    return false
-  }
-
-  preview = before.preview(pane, drop) catch _ { return false }
-  preview.frame == layout.frame()
-}
+// ## Saving and loading
 
 // **A save brings my layout back,** in any other layout, for the panes that the two have in common.
-// With the same window, thickness, panes and minimums, only the dividers' ids may differ.
+// With the same window, thickness, panes and minimums, it has the whole tree. It still isn't
+// identical: its dividers have new ids, its proportions are in their lowest terms, its selections
+// are numbered afresh, and no pane has just been closed.
 pub fn loading_undoes_saving(saved: Layout, before: Layout) -> ProofOnly<Bool> fails Problem {
   claim succeeds and result
 
@@ -189,6 +145,14 @@ pub fn loading_undoes_saving(saved: Layout, before: Layout) -> ProofOnly<Bool> f
       and layout.has_same_setup(before)
       and (not before.has_same_setup(saved) or layout.has_same_outline(saved))
   )
+}
+
+// A listing has the panes that had a place when the layout was saved.
+pub fn listing_matches_layout(saved: Layout) -> ProofOnly<Bool> fails Problem {
+  claim succeeds and result
+
+  listed = saved_panes(saved.save())
+  proof_only(saved.is_listed_as(listed))
 }
 
 // **A save outlasts its release.** Any possible arrangement loads in version 1.
@@ -205,24 +169,6 @@ pub fn version_2_loads(saved: Arrangement, pane: PaneId, before: Layout) fails P
 
   var layout = copy before
   layout.load(seal("2", "{write_body(saved)}:{pane}"))
-}
-
-// `load` may only panic by running out of dividers' ids, and that takes a count that reaches 2^63.
-pub fn rebuilding_never_panics(saved: Arrangement, panes: Panes, edit next_divider: DividerId) {
-  proved require saved.is_possible()
-  proved require next_divider + splits_in(saved.steps) <= Int.max_value()
-
-  claim never panics
-
-  _ = rebuild_tree(saved.steps, panes, edit next_divider)
-}
-
-// A listing has the panes that had a place when the layout was saved.
-pub fn listing_matches_layout(saved: Layout) -> ProofOnly<Bool> fails Problem {
-  claim succeeds and result
-
-  listed = saved_panes(saved.save())
-  proof_only(saved.is_listed_as(listed))
 }
 
 // A save that's cut short, has one byte changed or has more than line endings after it is refused.
@@ -249,4 +195,15 @@ pub fn damage_is_refused(saved: Layout, bytes: [u8], at: Int, byte: u8) -> Proof
   }
 
   proof_only(is_refused or not (is_cut or is_changed or is_extended))
+}
+
+// This completes `load`'s claim that it never panics. That excuses `out_of_divider_ids`, and this
+// shows that it's only called if the count of dividers would reach 2^63.
+pub fn rebuilding_never_panics(saved: Arrangement, panes: Panes, edit next_divider: DividerId) {
+  proved require saved.is_possible()
+  proved require next_divider + splits_in(saved.steps) <= Int.max_value()
+
+  claim never panics
+
+  _ = rebuild_tree(saved.steps, panes, edit next_divider)
 }
