@@ -9,31 +9,28 @@ compile() {
     -o "dist/test/$1"
 }
 
-compile tests
-# These are depths that README.md says will fit.
-dist/test/tests 51 128
-dist/test/tests 2501 1024
-
-# Each row of README.md's table of stacks is tested as it's written there.
-compile depths
-sed -n 's/^| \([0-9]*\) \([KM]iB\) | \([0-9,]*\) |$/\1 \2 \3/p' README.md | tr -d , > dist/test/limits
+# README.md's table of stacks is the one place that has the limits. This lists each row's panes, and
+# then its stack in KiB.
+tr -d , < README.md | awk '/^\| [0-9]+ [KM]iB \| [0-9]+ \|$/ {
+  print $5, ($3 == "MiB" ? $2 * 1024 : $2)
+}' > dist/test/limits
 if ! [ -s dist/test/limits ]; then
   echo "README.md has no table of how many panes fit in a stack" >&2
   exit 1
 fi
-while read -r size unit panes; do
-  if [ "$unit" = MiB ]; then size=$((size * 1024)); fi
-  dist/test/depths "$panes" "$size"
-done < dist/test/limits
+
+compile depths
+while read -r panes stack; do dist/test/depths "$panes" "$stack"; done < dist/test/limits
+
+# These tests build their layouts a drop at a time, which takes too long for the largest stack.
+compile tests
+sed '$d' dist/test/limits | while read -r panes stack; do dist/test/tests "$panes" "$stack"; done
 
 compile saves
 dist/test/saves 200000
 
 compile stops
 dist/test/stops
-
-compile coroutines
-dist/test/coroutines
 if ! sed -n '/^### Carrying on with/,/^## /p' README.md | grep -q coroutine; then
   echo "README.md offers dock_TRY without saying that it doesn't guard a coroutine's stack" >&2
   exit 1

@@ -8,6 +8,7 @@ typedef enum { ONE_AXIS, BOTH_AXES, AXES } Axes;
 typedef enum { ALL_OPEN, ONLY_THE_ENDS_OPEN, OPENINGS } Opening;
 
 static int panes;
+static size_t open_panes;
 static dock_Bytes deep_save;
 
 static bool has_the_rest_first(int pane, Nesting nesting) {
@@ -36,17 +37,15 @@ static size_t write_save(char *text, Nesting nesting, Axes axes, Opening opening
 }
 
 // Drags the divider that's nearest to pane 0, which pushes those around it.
-static void drag_the_deepest_divider(dock_Layout *layout) {
-  dock_Frame frame = dock_Layout_frame(layout);
+static void drag_the_deepest_divider(dock_Layout *layout, const dock_Frame *frame) {
   size_t at = 0;
-  while (frame.groups.data[at].front != 0) at++;
-  int64_t divider = frame.dividers.data[at < frame.dividers.size ? at : at - 1].id;
+  while (frame->groups.data[at].front != 0) at++;
+  int64_t divider = frame->dividers.data[at < frame->dividers.size ? at : at - 1].id;
   EXPECT_OK(dock_Layout_drag(layout, divider, INT64_MAX));
   EXPECT_OK(dock_Layout_drag(layout, divider, INT64_MIN));
-  dock_drop_Frame(&frame);
 }
 
-static void make_every_call(void) {
+static void *make_every_call(void *unused) {
   dock_Layout layout = new_layout(dock_max_pixels, dock_max_pixels);
   for (int pane = 0; pane < panes; pane++) EXPECT_OK(dock_Layout_add(&layout, pane, 1, 1));
   dock_SavedPaneListOrProblem listed = dock_saved_panes(deep_save);
@@ -70,8 +69,12 @@ static void make_every_call(void) {
   }
 
   EXPECT_OK(dock_Layout_load(&layout, deep_save));
-  drag_the_deepest_divider(&layout);
+  dock_Frame frame = dock_Layout_frame(&layout);
+  EXPECT(frame.groups.size == open_panes);
+  drag_the_deepest_divider(&layout, &frame);
+  dock_drop_Frame(&frame);
   dock_Text save = dock_Layout_save(&layout);
+  EXPECT_OK(dock_Layout_load(&layout, (dock_Bytes){(const uint8_t *)save.data, save.size}));
   dock_drop_Text(&save);
   EXPECT_OK(dock_Layout_close(&layout, 0));
   EXPECT_OK(dock_Layout_resize(&layout, 804, 604));
@@ -85,10 +88,6 @@ static void make_every_call(void) {
   EXPECT_OK(dock_Layout_add(&layout, 0, 1, 1));
   EXPECT_OK(dock_Layout_reopen(&layout, 0));
   dock_drop_Layout(&layout);
-}
-
-static void *make_every_call_on_a_thread(void *unused) {
-  make_every_call();
   return unused;
 }
 
@@ -104,8 +103,9 @@ int main(int argc, char **argv) {
     for (Axes axes = 0; axes < AXES; axes++) {
       for (Opening opening = 0; opening < OPENINGS; opening++) {
         deep_save = (dock_Bytes){(const uint8_t *)text, write_save(text, nesting, axes, opening)};
-        run_in_stack(stack_bytes, make_every_call_on_a_thread, NULL);
-        run_on_coroutine(stack_bytes, make_every_call);
+        open_panes = opening == ALL_OPEN ? panes : 2;
+        run_in_stack(stack_bytes, make_every_call, NULL);
+        run_on_coroutine(stack_bytes, make_every_call, NULL);
       }
     }
   }

@@ -1,4 +1,5 @@
-// Tests what README.md says about a call that stops, with and without dock_TRY.
+// Tests what README.md says about a call that stops, with and without dock_TRY, and about a
+// coroutine's stack, which dock_TRY doesn't guard.
 #include <signal.h>
 #include <string.h>
 #include <sys/resource.h>
@@ -8,8 +9,6 @@
 
 // A row of DEEP panes fits in the large stack, but not in the small one. SHALLOW panes fit in both.
 enum { SHALLOW = 3, DEEP = 1000, SMALL_STACK = 128 * 1024, LARGE_STACK = 1024 * 1024 };
-
-#define EXPECT_RETURNS(heap, call) EXPECT(dock_TRY(heap, call) == dock_RETURNED)
 
 // A drop that stops in the small stack, if it's made in a row of this many panes.
 typedef struct {
@@ -26,21 +25,6 @@ static const Fault faults[] = {
 };
 
 static const dock_Drop valid_drop = {.kind = dock_Drop_into, .into = 1};
-
-// Each pane opens outside all of the others, so the splits are nested as deep as they can be.
-static dock_Layout new_row(dock_Heap *heap, int panes) {
-  dock_LayoutOrProblem made;
-  dock_NothingOrProblem outcome;
-  EXPECT_RETURNS(heap, made = dock_Layout_new(100000, 100, 4));
-  EXPECT(made.kind == dock_LayoutOrProblem_ok);
-  for (volatile int pane = 0; pane < panes; pane++) {  // dock_TRY is built on setjmp.
-    EXPECT_RETURNS(heap, outcome = dock_Layout_add(&made.ok, pane, 10, 10));
-    EXPECT_OK(outcome);
-    EXPECT_RETURNS(heap, outcome = dock_Layout_reopen(&made.ok, pane));
-    EXPECT_OK(outcome);
-  }
-  return made.ok;
-}
 
 // A call for another thread to make. If it has a drop, that's of pane 0.
 typedef struct {
@@ -87,21 +71,29 @@ static dock_TryStatus in_small_stack(void *(*run)(void *), dock_Heap *heap, dock
   return call.status;
 }
 
-static void test_it_aborts_outside_a_try(const Fault *fault, void *(*run)(void *)) {
-  dock_Layout layout = new_row(NULL, fault->panes);
+// Returns true in a new process, which is meant to die, and so leaves no core file or message. In
+// the caller's, it waits for that one to die of this signal, and then returns false.
+static bool fork_to_die_of(int signal) {
   pid_t child = fork();
   EXPECT(child >= 0);
   if (child == 0) {
-    // It's meant to abort, so it shouldn't leave a core file or a message.
     EXPECT(setrlimit(RLIMIT_CORE, &(struct rlimit){0}) == 0);
     close(STDERR_FILENO);
-    in_small_stack(run, NULL, &layout, &fault->drop);
-    _exit(0);
+    return true;
   }
 
   int ending;
   EXPECT(waitpid(child, &ending, 0) == child);
-  EXPECT(WIFSIGNALED(ending) && WTERMSIG(ending) == SIGABRT);
+  EXPECT(WIFSIGNALED(ending) && WTERMSIG(ending) == signal);
+  return false;
+}
+
+static void test_it_aborts_outside_a_try(const Fault *fault, void *(*run)(void *)) {
+  dock_Layout layout = new_row(NULL, fault->panes);
+  if (fork_to_die_of(SIGABRT)) {
+    in_small_stack(run, NULL, &layout, &fault->drop);
+    _exit(0);
+  }
   dock_drop_Layout(&layout);
 }
 
@@ -168,6 +160,16 @@ static void test_a_frame_can_run_out_of_stack_too(void) {
   dock_drop_Layout(&layout);
 }
 
+// If this ever fails because the call is stopped, README.md's warning can go.
+static void test_a_frame_overruns_a_coroutine_even_in_a_try(void) {
+  dock_Layout layout = new_row(NULL, DEEP);
+  if (fork_to_die_of(SIGSEGV)) {
+    run_on_coroutine(SMALL_STACK, try_frame, &(Call){.layout = &layout});
+    _exit(0);
+  }
+  dock_drop_Layout(&layout);
+}
+
 static void *run_tests(void *unused) {
   for (size_t at = 0; at < sizeof faults / sizeof *faults; at++) {
     const Fault *fault = &faults[at];
@@ -185,4 +187,7 @@ static void *run_tests(void *unused) {
   return unused;
 }
 
-int main(void) { run_in_stack(LARGE_STACK, run_tests, NULL); }
+int main(void) {
+  run_in_stack(LARGE_STACK, run_tests, NULL);
+  test_a_frame_overruns_a_coroutine_even_in_a_try();
+}

@@ -122,9 +122,8 @@ static void test_many_panes_each_first_open_at_the_right_edge(int count) {
 
 // Pane 0 is in the most deeply nested group, and pane `count` is a closed tab there.
 static void test_a_lone_tab_that_is_dropped_beside_itself_stays_in_its_group(int count) {
-  dock_Layout layout = new_layout(dock_max_pixels, 100);
-  for (int pane = 0; pane <= count; pane++) EXPECT_OK(dock_Layout_add(&layout, pane, 10, 10));
-  for (int pane = 0; pane < count; pane++) EXPECT_OK(dock_Layout_reopen(&layout, pane));
+  dock_Layout layout = new_row(NULL, count);
+  EXPECT_OK(dock_Layout_add(&layout, count, 10, 10));
   dock_Drop into = {.kind = dock_Drop_into, .into = 0}, itself = beside(0, dock_Side_right);
   EXPECT_OK(dock_Layout_dock(&layout, count, &into));
   EXPECT_OK(dock_Layout_close(&layout, count));
@@ -140,9 +139,7 @@ static void test_a_lone_tab_that_is_dropped_beside_itself_stays_in_its_group(int
 }
 
 static void test_a_deep_layout_is_saved_and_loaded(int count) {
-  dock_Layout layout = new_layout(dock_max_pixels, 100);
-  for (int pane = 0; pane < count; pane++) EXPECT_OK(dock_Layout_add(&layout, pane, 10, 10));
-  for (int pane = 0; pane < count; pane++) EXPECT_OK(dock_Layout_reopen(&layout, pane));
+  dock_Layout layout = new_row(NULL, count);
   dock_Frame before = dock_Layout_frame(&layout);
   dock_Text save = dock_Layout_save(&layout);
   EXPECT_OK(dock_Layout_load(&layout, (dock_Bytes){(const uint8_t *)save.data, save.size}));
