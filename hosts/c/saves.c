@@ -1,15 +1,16 @@
 // Tests that no save is too deep or too large for a small stack, and that bad bytes abort nothing.
 #include <string.h>
-#include "testing.h"
+#include "deep_save.h"
 
 enum { SMALL_STACK = 256 * 1024, LARGE_STACK = 8 * 1024 * 1024 };
 
-// A save of the open panes 1 to `panes`, in which the last is to the left of the first.
+// A save of the open panes 0 to `panes - 1`, side by side.
 typedef struct {
   dock_Bytes bytes;
   int panes;
-  // The last pane's width in a window of 804, if those two are the only ones.
-  int width;
+  // If the first and the last are the only ones in a window of 804, this one is on the left, and
+  // is this wide.
+  int left, width;
 } Row;
 
 static void *list_and_load_the_ends(void *argument) {
@@ -17,31 +18,28 @@ static void *list_and_load_the_ends(void *argument) {
   dock_SavedPaneListOrProblem listed = dock_saved_panes(row->bytes);
   EXPECT(listed.kind == dock_SavedPaneListOrProblem_ok && listed.ok.size == (size_t)row->panes);
   for (int at = 0; at < row->panes; at++) {
-    EXPECT(listed.ok.data[at].id == at + 1 && listed.ok.data[at].is_open);
+    EXPECT(listed.ok.data[at].id == at && listed.ok.data[at].is_open);
   }
   dock_drop_SavedPaneList(&listed.ok);
 
   dock_Layout layout = new_layout(804, 604);
-  EXPECT_OK(dock_Layout_add(&layout, 1, 100, 100));
-  EXPECT_OK(dock_Layout_add(&layout, row->panes, 100, 100));
+  int last = row->panes - 1;
+  EXPECT_OK(dock_Layout_add(&layout, 0, 100, 100));
+  EXPECT_OK(dock_Layout_add(&layout, last, 100, 100));
   EXPECT_OK(dock_Layout_load(&layout, row->bytes));
   dock_Frame frame = dock_Layout_frame(&layout);
   EXPECT(frame.groups.size == 2);
   dock_Group left = frame.groups.data[0], right = frame.groups.data[1];
-  EXPECT(left.front == row->panes && is_rect(left.rect, 0, 0, row->width, 604));
-  EXPECT(right.front == 1 && is_rect(right.rect, row->width + 4, 0, 800 - row->width, 604));
+  EXPECT(left.front == row->left && is_rect(left.rect, 0, 0, row->width, 604));
+  EXPECT(right.front == last - row->left);
+  EXPECT(is_rect(right.rect, row->width + 4, 0, 800 - row->width, 604));
   dock_drop_Frame(&frame);
   dock_drop_Layout(&layout);
   return NULL;
 }
 
 static void *save_2000_panes(void *save) {
-  dock_Layout layout = new_layout(804, 604);
-  dock_Drop left = {.kind = dock_Drop_edge, .edge = dock_Side_left};
-  for (int pane = 1; pane <= 2000; pane++) {
-    EXPECT_OK(dock_Layout_add(&layout, pane, 100, 100));
-    EXPECT_OK(dock_Layout_dock(&layout, pane, &left));
-  }
+  dock_Layout layout = new_row(NULL, 2000);
   *(dock_Text *)save = dock_Layout_save(&layout);
   dock_drop_Layout(&layout);
   return NULL;
@@ -50,33 +48,16 @@ static void *save_2000_panes(void *save) {
 static void test_a_save_from_a_large_stack_loads_in_a_small_one(void) {
   dock_Text save;
   run_in_stack(LARGE_STACK, save_2000_panes, &save);
-  Row row = {{(const uint8_t *)save.data, save.size}, 2000, 200};
+  Row row = {{(const uint8_t *)save.data, save.size}, 2000, .left = 0, .width = 600};
   run_in_stack(SMALL_STACK, list_and_load_the_ends, &row);
   dock_drop_Text(&save);
 }
 
-typedef enum { NESTED_ON_THE_LEFT, NESTED_ON_THE_RIGHT, ONE_LARGE_GROUP } Shape;
-
-// No layout could be this deep, so the save is written by hand, from the format in README.md.
 static void test_a_huge_save_loads_in_a_small_stack(int panes, Shape shape) {
-  char *text = malloc((size_t)panes * 48 + 64), *end = text;
-  EXPECT(text != NULL);
-  end += sprintf(end, "dock:1:%d", panes);
-  for (int pane = panes - 1; pane >= 1; pane--) {
-    end += sprintf(end, shape == ONE_LARGE_GROUP && pane > 1 ? ",%d" : "/%d", pane);
-    if (shape == NESTED_ON_THE_LEFT) end += sprintf(end, "/h3,5");
-  }
-  int splits = shape == NESTED_ON_THE_RIGHT ? panes - 1 : shape == ONE_LARGE_GROUP ? 1 : 0;
-  for (int split = 0; split < splits; split++) end += sprintf(end, "/h3,5");
-  for (int field = 0; field < 2; field++) {  // Every pane is open, and has been selected.
-    for (int pane = 1; pane <= panes; pane++) end += sprintf(end, pane == 1 ? ":%d" : ",%d", pane);
-  }
-  *end++ = ':';
-  end += sprintf(end, ":%08x.", crc32(text, (size_t)(end - text)));
-
-  Row row = {{(const uint8_t *)text, (size_t)(end - text)}, panes, 300};
+  dock_Bytes save = write_save((DeepSave){.panes = panes, .shape = shape});
+  Row row = {save, panes, .left = shape == REST_FIRST ? 0 : panes - 1, .width = 300};
   run_in_stack(SMALL_STACK, list_and_load_the_ends, &row);
-  free(text);
+  free((void *)save.data);
 }
 
 static void expect_refusal(dock_Layout *layout, const void *data, size_t size, dock_Problem problem) {
@@ -103,7 +84,7 @@ int main(int argc, char **argv) {
   EXPECT(argc == 2 && atoi(argv[1]) >= 2);
   test_bytes_that_are_not_text_are_refused_and_do_not_abort();
   test_a_save_from_a_large_stack_loads_in_a_small_one();
-  test_a_huge_save_loads_in_a_small_stack(atoi(argv[1]), NESTED_ON_THE_LEFT);
-  test_a_huge_save_loads_in_a_small_stack(atoi(argv[1]), NESTED_ON_THE_RIGHT);
+  test_a_huge_save_loads_in_a_small_stack(atoi(argv[1]), REST_FIRST);
+  test_a_huge_save_loads_in_a_small_stack(atoi(argv[1]), REST_SECOND);
   test_a_huge_save_loads_in_a_small_stack(atoi(argv[1]), ONE_LARGE_GROUP);
 }

@@ -47,15 +47,6 @@ static inline dock_Layout new_row(dock_Heap *heap, int panes) {
   return made.ok;
 }
 
-static inline uint32_t crc32(const char *text, size_t size) {
-  uint32_t crc = ~0u;
-  for (size_t at = 0; at < size; at++) {
-    crc ^= (uint8_t)text[at];
-    for (int bit = 0; bit < 8; bit++) crc = crc >> 1 ^ (crc & 1 ? 0xedb88320 : 0);
-  }
-  return ~crc;
-}
-
 // Calls `run` on a thread that has this much stack, and waits for it.
 static inline void run_in_stack(size_t stack_bytes, void *(*run)(void *), void *argument) {
   pthread_attr_t attributes;
