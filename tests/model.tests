@@ -1,6 +1,6 @@
-// A slow and plain layout, which follows NOTES.md and uses none of the library's logic. It has no
-// tree to prune or repair. Each pane just lists the splits that it's in, and a split shows if it
-// has open panes on both sides.
+// A slow and plain layout, which follows README.md and NOTES.md and uses none of the library's
+// logic. It has no tree to prune or repair. Each pane just lists the splits that it's in, and a
+// split shows if it has open panes on both sides.
 
 import /layout/frame { Divider, Frame, Group }
 import /layout/geometry { Axis, Extent, Rect }
@@ -19,7 +19,7 @@ data Split { axis: Axis, share: Int, whole: Int }
 pub type Model {
   pub window: Rect,
   pub thickness: Int,
-  pub minimums: List<Extent>,
+  pub minimums: Map<Int, Extent> = Map(),
   pub open: Set<Int> = Set(),
   maximized: Int? = none,
   // A group's tabs are in this order.
@@ -31,14 +31,17 @@ pub type Model {
   just_closed: Int? = none,
 }
 
-pub fn Model.new(window: Rect, thickness: Int, minimums: [Extent]) -> Model {
-  Model { window, thickness, minimums }
-}
+pub fn Model.new(window: Rect, thickness: Int) -> Model { Model { window, thickness } }
 
 pub fn Model.has_place(self, pane: Int) -> Bool { @places.any(it => it.pane == pane) }
 
 pub fn Model.maximized_pane(self) -> Int? {
   if @maximized is some(pane) and @open.has(pane) { pane } else { none }
+}
+
+pub fn Model.add(edit self, pane: Int, minimum: Extent) {
+  @minimums[pane] = minimum
+  @just_closed = none
 }
 
 pub fn Model.close(edit self, pane: Int) {
@@ -82,14 +85,20 @@ pub fn Model.set_minimum(edit self, pane: Int, minimum: Extent) {
 pub fn Model.remove(edit self, pane: Int) {
   @close(pane)
   @just_closed = none
+  _ = @minimums.swap_remove(pane)
   @places.retain(it => it.pane != pane)
   @selections.retain(it => it != pane)
   if @maximized == pane { @maximized = none }
 }
 
-// Takes the arrangement of a model that was saved, and keeps the window and the minimums.
+// Takes the arrangement of a model that was saved, and keeps the window, the panes and the
+// minimums.
 pub fn Model.load(edit self, saved: Model) {
   self = Model { ..saved, window: @window, thickness: @thickness, minimums: @minimums }
+  for place in saved.places {
+    if not @minimums.has(place.pane) { @remove(place.pane) }
+  }
+
   @just_closed = none
 }
 

@@ -6,9 +6,12 @@ import /layout/frame { Frame, Group }
 import /layout/geometry { Axis, Extent, Rect, max_pixels }
 import /layout/tree { Beside, Drop, Side }
 import ./drag_model { positions_after_drag, span_of, touches }
+import ./helpers { beside }
 import ./model { Model }
 
 const pane_count = 8
+
+fn all_panes() -> List<Int> { List.filled_by(pane_count, pane => pane) }
 
 type Session {
   layout: Layout,
@@ -20,70 +23,31 @@ type Session {
 
 // At first, the window is `side` pixels each way, and each pane needs `minimum` each way.
 fn Session.new(take rng: random.Rng, side: Int, minimum: Int, thickness: Int) -> Session {
-  var layout = Layout.new(side, side, thickness)
-  for pane in 0..pane_count { layout.add(pane, minimum, minimum) }
-  minimums = List.filled(pane_count, Extent { width: minimum, height: minimum })
-  model = Model(Rect { x: 0, y: 0, width: side, height: side }, thickness, minimums)
-  Session { layout, model, rng }
-}
-
-fn Session.step(edit self) {
-  pane = @rng.below(pane_count)
-  match @rng.below(27) {
-    0..=6 => @dock(pane)
-    7..=12 => @drag()
-    13..=15 => @close(pane)
-    16..=18 => @reopen(pane)
-    19 => @resize(@rng.below(90), @rng.below(90))
-    20 => @set_minimum(pane, Extent { width: @rng.below(15), height: @rng.below(15) })
-    21 => if @model.open.has(pane) {
-      @layout.maximize(pane)
-      @model.set_maximized(pane)
-    }
-    22 => if @model.open.has(pane) {
-      @layout.select(pane)
-      @model.select(pane)
-    }
-    23 => @restore()
-    24..=25 => @close_and_reopen(pane)
-    else => {
-      @layout.remove(pane)
-      @model.remove(pane)
-      @layout.add(pane, @model.minimums[pane].width, @model.minimums[pane].height)
-    }
-  }
-}
-
-// Between the two come requests that may change nothing, as a host makes on each repaint.
-fn Session.close_and_reopen(edit self, pane: Int) {
-  @close(pane)
-  for _ in 0..@rng.below(4) {
-    other = @rng.below(pane_count)
-    match @rng.below(3) {
-      0 => @resize(@same_or_next(@model.window.width), @same_or_next(@model.window.height))
-      1 => {
-        Extent { width, height } = @model.minimums[other]
-        @set_minimum(other, Extent { width: @same_or_next(width), height: @same_or_next(height) })
-      }
-      else => @restore()
-    }
+  var session = Session {
+    layout: Layout.new(side, side, thickness),
+    model: Model(Rect { x: 0, y: 0, width: side, height: side }, thickness),
+    rng,
   }
 
-  @reopen(pane)
+  for pane in all_panes() {
+    session.add(pane, Extent { width: minimum, height: minimum })
+  }
+
+  session
 }
 
-fn Session.same_or_next(edit self, size: Int) -> Int {
-  if @rng.below(4) == 0 { size + 1 } else { size }
+// ## Requests
+
+// Each of these goes to both the layout and the model, and nothing else changes either of them.
+
+fn Session.add(edit self, pane: Int, minimum: Extent) {
+  @layout.add(pane, minimum.width, minimum.height)
+  @model.add(pane, minimum)
 }
 
-fn Session.close(edit self, pane: Int) {
-  @layout.close(pane)
-  @model.close(pane)
-}
-
-fn Session.restore(edit self) {
-  @layout.restore()
-  @model.restore()
+fn Session.remove(edit self, pane: Int) {
+  @layout.remove(pane)
+  @model.remove(pane)
 }
 
 fn Session.resize(edit self, width: Int, height: Int) {
@@ -96,96 +60,50 @@ fn Session.set_minimum(edit self, pane: Int, minimum: Extent) {
   @model.set_minimum(pane, minimum)
 }
 
-fn Session.minimum_of(self, group: Group, axis: Axis) -> Int {
-  group.tabs.map(tab => @model.minimums[tab].along(axis)).max() else panic("a group is never empty")
-}
-
-// Whether each group has its minimum and can't vanish, so that it's plain which rectangles touch.
-fn Session.is_roomy(self, frame: Frame) -> Bool {
-  Axis.all.all(axis => frame.groups.all(it => 0 < @minimum_of(it, axis) <= it.rect.length(axis)))
-}
-
-fn group_of(frame: Frame, pane: Int) -> Group {
-  frame.groups.first_where(group => group.tabs.has(pane)) else panic("the pane isn't on screen")
-}
-
-fn Session.dock(edit self, pane: Int) {
-  target = @rng.below(pane_count)
-  side = Side.all[@rng.below(4)]
-  drop: Drop = match if @model.open.has(target) { @rng.below(8) } else { 0 } {
-    0 => :edge(side)
-    1 => :into(target)
-    2 => :before(target)
-    else => :beside(Beside { pane: target, side })
-  }
-
-  preview = @layout.preview(pane, drop)
+fn Session.dock(edit self, pane: Int, drop: Drop) {
   @layout.dock(pane, drop)
   @model.dock(pane, drop)
-  frame = @layout.frame()
-  group = group_of(frame, pane)
-  needed = @model.frame().minimum
-  expect preview.fits == Axis.all.all(axis => needed.along(axis) <= @model.window.length(axis))
-  expect group.front == pane
-  if drop is :edge(_) or pane == target { return }
+}
 
-  match drop {
-    :into(_) => expect group.tabs.has(target) and group.tabs.last() == pane
-    :before(_) => expect group.tabs.find(target) == group.tabs.find(pane).map(at => at + 1)
-    else => if @is_roomy(frame) {
-      axis: Axis = if side is :left | :right { :horizontal } else { :vertical }
-      (first, second) = if side is :left | :top { (pane, target) } else { (target, pane) }
-      expect frame.dividers.any(divider => {
-        touches(group_of(frame, first).rect, divider.rect, axis)
-          and touches(divider.rect, group_of(frame, second).rect, axis)
-      })
-    }
-  }
+fn Session.close(edit self, pane: Int) {
+  @layout.close(pane)
+  @model.close(pane)
 }
 
 fn Session.reopen(edit self, pane: Int) {
-  dropped = @layout.preview(pane, :edge(:right)).frame
   @layout.reopen(pane)
-  if not @model.has_place(pane) {
-    expect @layout.maximized_pane() is none
-    frame = @layout.frame()
-    expect frame.groups == dropped.groups
-    expect frame.dividers.map(it => it.rect) == dropped.dividers.map(it => it.rect)
-  }
-
   @model.reopen(pane)
 }
 
-fn Session.drag(edit self) {
-  before = @layout.frame()
-  if before.dividers.is_empty() { return }
-  dragged = @rng.below(before.dividers.size)
-  axis = before.dividers[dragged].axis
-  start = before.dividers[dragged].rect.start(axis)
-  wanted = start + @rng.below(81) - 40
-
-  @layout.drag(before.dividers[dragged].id, wanted)
-  after = @layout.frame()
-  positions: List<Int> = after.dividers.map(divider => divider.rect.start(divider.axis))
-  minimums = before.groups.map(group => @minimum_of(group, axis))
-  spans = @model.spans(axis)
-  expect positions == positions_after_drag(before, spans, dragged, wanted)
-  if @is_roomy(before) {
-    expect spans == before.groups.map(it => span_of(it, before, axis, @minimum_of(it, axis)))
-  }
-
-  // Even in a window that's too small, nothing moves the wrong way or gets more cramped.
-  for at, divider in before.dividers {
-    reach = if divider.axis == axis { wanted - start } else { 0 }
-    expect min(reach, 0) <= positions[at] - divider.rect.start(divider.axis) <= max(reach, 0)
-  }
-
-  for at, group in before.groups {
-    expect after.groups[at].rect.length(axis) >= min(group.rect.length(axis), minimums[at])
-  }
-
-  @model.move_dividers(positions)
+fn Session.select(edit self, pane: Int) {
+  @layout.select(pane)
+  @model.select(pane)
 }
+
+fn Session.maximize(edit self, pane: Int) {
+  @layout.maximize(pane)
+  @model.set_maximized(pane)
+}
+
+fn Session.restore(edit self) {
+  @layout.restore()
+  @model.restore()
+}
+
+// The model is told where the dividers ended up. `drag_and_check` checks that against the other.
+fn Session.drag(edit self, divider: Int, position: Int) {
+  @layout.drag(divider, position)
+  @model.move_dividers(positions_of(@layout.frame()))
+}
+
+// `saved` is the model as it was when the save was made.
+fn Session.load(edit self, save: Str, saved: Model) {
+  @layout.load(save)
+  @model.load(saved)
+  @divider_ids.clear()
+}
+
+// ## Checks
 
 fn Session.check_frame(edit self) {
   frame = @layout.frame()
@@ -206,12 +124,159 @@ fn Session.check_frame(edit self) {
   expect @layout.maximized_pane() == @model.maximized_pane()
 }
 
+fn Session.dock_and_check(edit self, pane: Int, drop: Drop) {
+  preview = @layout.preview(pane, drop)
+  @dock(pane, drop)
+  frame = @layout.frame()
+  group = group_of(frame, pane)
+  needed = @model.frame().minimum
+  expect preview.frame == frame
+  expect preview.fits == Axis.all.all(axis => needed.along(axis) <= @model.window.length(axis))
+  expect group.front == pane
+  if drop.target() == pane { return }
+
+  match drop {
+    :edge(_) => {}
+    :into(target) => expect group.tabs.has(target) and group.tabs.last() == pane
+    :before(target) => expect group.tabs.find(target) == group.tabs.find(pane).map(at => at + 1)
+    :beside(Beside { pane: target, side }) => if @is_roomy(frame) {
+      axis: Axis = if side is :left | :right { :horizontal } else { :vertical }
+      (first, second) = if side is :left | :top { (pane, target) } else { (target, pane) }
+      expect frame.dividers.any(divider => {
+        touches(group_of(frame, first).rect, divider.rect, axis)
+          and touches(divider.rect, group_of(frame, second).rect, axis)
+      })
+    }
+  }
+}
+
+fn Session.reopen_and_check(edit self, pane: Int) {
+  is_first_opening = not @model.has_place(pane)
+  dropped = @layout.preview(pane, :edge(:right)).frame
+  @reopen(pane)
+  if is_first_opening {
+    expect @layout.maximized_pane() is none
+    frame = @layout.frame()
+    expect frame.groups == dropped.groups
+    expect frame.dividers.map(it => it.rect) == dropped.dividers.map(it => it.rect)
+  }
+}
+
+// `dragged` is the divider's index in the frame.
+fn Session.drag_and_check(edit self, dragged: Int, distance: Int) {
+  before = @layout.frame()
+  axis = before.dividers[dragged].axis
+  wanted = before.dividers[dragged].rect.start(axis) + distance
+  spans = @model.spans(axis)
+
+  @drag(before.dividers[dragged].id, wanted)
+  after = @layout.frame()
+  positions = positions_of(after)
+  minimums = before.groups.map(group => @minimum_of(group, axis))
+  expect positions == positions_after_drag(before, spans, dragged, wanted)
+  if @is_roomy(before) {
+    expect spans == before.groups.map(it => span_of(it, before, axis, @minimum_of(it, axis)))
+  }
+
+  // Even in a window that's too small, nothing moves the wrong way or gets more cramped.
+  for at, divider in before.dividers {
+    reach = if divider.axis == axis { distance } else { 0 }
+    expect min(reach, 0) <= positions[at] - divider.rect.start(divider.axis) <= max(reach, 0)
+  }
+
+  for at, group in before.groups {
+    expect after.groups[at].rect.length(axis) >= min(group.rect.length(axis), minimums[at])
+  }
+}
+
+fn Session.minimum_of(self, group: Group, axis: Axis) -> Int {
+  group.tabs.map(tab => @model.minimums[tab].along(axis)).max() else panic("a group is never empty")
+}
+
+// Whether each group has its minimum and can't vanish, so that it's plain which rectangles touch.
+fn Session.is_roomy(self, frame: Frame) -> Bool {
+  Axis.all.all(axis => frame.groups.all(it => 0 < @minimum_of(it, axis) <= it.rect.length(axis)))
+}
+
+fn group_of(frame: Frame, pane: Int) -> Group {
+  frame.groups.first_where(group => group.tabs.has(pane)) else panic("the pane isn't on screen")
+}
+
+fn positions_of(frame: Frame) -> List<Int> {
+  frame.dividers.map(divider => Int(divider.rect.start(divider.axis)))
+}
+
+// ## Random steps
+
 fn Session.play(edit self, steps: Int) {
   for _ in 0..steps {
     @step()
     @check_frame()
   }
 }
+
+fn Session.step(edit self) {
+  pane = @rng.below(pane_count)
+  match @rng.below(27) {
+    0..=6 => @dock_at_random(pane)
+    7..=12 => @drag_at_random()
+    13..=15 => @close(pane)
+    16..=18 => @reopen_and_check(pane)
+    19 => @resize(@rng.below(90), @rng.below(90))
+    20 => @set_minimum(pane, Extent { width: @rng.below(15), height: @rng.below(15) })
+    21 => if @model.open.has(pane) { @maximize(pane) }
+    22 => if @model.open.has(pane) { @select(pane) }
+    23 => @restore()
+    24..=25 => @close_and_reopen(pane)
+    else => {
+      minimum = @model.minimums[pane]
+      @remove(pane)
+      @add(pane, minimum)
+    }
+  }
+}
+
+fn Session.dock_at_random(edit self, pane: Int) {
+  target = @rng.below(pane_count)
+  side = Side.all[@rng.below(4)]
+  drop: Drop = match if @model.open.has(target) { @rng.below(8) } else { 0 } {
+    0 => :edge(side)
+    1 => :into(target)
+    2 => :before(target)
+    else => beside(target, side)
+  }
+
+  @dock_and_check(pane, drop)
+}
+
+fn Session.drag_at_random(edit self) {
+  dividers = @layout.frame().dividers.size
+  if dividers > 0 { @drag_and_check(@rng.below(dividers), @rng.below(81) - 40) }
+}
+
+// Between the two come requests that may change nothing, as a host makes on each repaint.
+fn Session.close_and_reopen(edit self, pane: Int) {
+  @close(pane)
+  for _ in 0..@rng.below(4) {
+    other = @rng.below(pane_count)
+    match @rng.below(3) {
+      0 => @resize(@same_or_next(@model.window.width), @same_or_next(@model.window.height))
+      1 => {
+        Extent { width, height } = @model.minimums[other]
+        @set_minimum(other, Extent { width: @same_or_next(width), height: @same_or_next(height) })
+      }
+      else => @restore()
+    }
+  }
+
+  @reopen_and_check(pane)
+}
+
+fn Session.same_or_next(edit self, size: Int) -> Int {
+  if @rng.below(4) == 0 { size + 1 } else { size }
+}
+
+// ## Sessions
 
 fn run_session(seed: u64, side: Int, minimum: Int) {
   var rng = random.new(seed)
@@ -241,24 +306,18 @@ test "the model agrees on where panes reopen after a tab is dropped beside itsel
       :into(rng.below(pane))
     }
 
-    session.layout.dock(pane, drop)
-    session.model.dock(pane, drop)
+    session.dock(pane, drop)
   }
 
-  session.drag()
+  session.drag_at_random()
   dropped = rng.below(pane_count)
   for pane in 0..pane_count {
     if pane != dropped and rng.below(3) > 0 { session.close(pane) }
   }
 
-  drop: Drop = :beside(Beside { pane: dropped, side: Side.all[rng.below(4)] })
-  preview = session.layout.preview(dropped, drop)
-  session.layout.dock(dropped, drop)
-  session.model.dock(dropped, drop)
-  expect preview.frame == session.layout.frame()
-
+  session.dock_and_check(dropped, beside(dropped, Side.all[rng.below(4)]))
   for pane in 0..pane_count {
-    session.reopen(pane)
+    session.reopen_and_check(pane)
     session.check_frame()
   }
 }
@@ -267,12 +326,11 @@ const extreme_sizes = [0, 1, max_pixels / 8, max_pixels / 2, max_pixels - 1, max
 
 fn extreme_size(edit rng: random.Rng) -> Int { extreme_sizes[rng.below(extreme_sizes.size)] }
 
-// It's too far to go a pixel at a time, so the model is told where the dividers ended up.
+// It's too far to go a pixel at a time, so where the dividers end up isn't checked.
 fn Session.drag_far(edit self) {
   divider = @rng.choice(@layout.frame().dividers) else return
   targets = [Int.min_value(), extreme_size(edit @rng), Int.max_value()]
-  @layout.drag(divider.id, targets[@rng.below(targets.size)])
-  @model.move_dividers(@layout.frame().dividers.map(it => Int(it.rect.start(it.axis))))
+  @drag(divider.id, targets[@rng.below(targets.size)])
 }
 
 test "the frame is still the model's with the largest and smallest sizes" (seed: u64) {
@@ -284,13 +342,15 @@ test "the frame is still the model's with the largest and smallest sizes" (seed:
     match rng.below(8) {
       0 => session.resize(size.width, size.height)
       1 => session.set_minimum(pane, size)
-      2..=4 => session.dock(pane)
+      2..=4 => session.dock_at_random(pane)
       else => session.drag_far()
     }
 
     session.check_frame()
   }
 }
+
+// ## Sessions that save and load
 
 fn played_session(seed: u64) -> Session {
   var rng = random.new(seed)
@@ -299,33 +359,31 @@ fn played_session(seed: u64) -> Session {
   session
 }
 
-// Returns a new layout with the session's window and minimums, and only these panes.
-fn Session.new_layout(self, panes: [Int]) -> Layout {
-  var layout = Layout.new(@model.window.width, @model.window.height, @model.thickness)
-  for pane in panes {
-    layout.add(pane, @model.minimums[pane].width, @model.minimums[pane].height)
+// Returns the session as it goes on in a new layout, which has the same window and minimums but
+// only these panes, and has loaded this one's save.
+fn Session.restarted_with(self, panes: [Int]) -> Session {
+  var session = Session {
+    layout: Layout.new(@model.window.width, @model.window.height, @model.thickness),
+    model: Model(@model.window, @model.thickness),
+    rng: @rng,
   }
 
-  layout
+  for pane in panes { session.add(pane, @model.minimums[pane]) }
+  session.load(@layout.save(), @model)
+  session
 }
-
-fn all_panes() -> List<Int> { List.filled_by(pane_count, pane => pane) }
 
 test "a layout that's loaded answers later requests as the one that was saved does" (seed: u64) {
   var original = played_session(seed)
-  save = original.layout.save()
-  listed = saved_panes(save).map(pane => (pane.id, pane.is_open))
+  listed = saved_panes(original.layout.save()).map(pane => (pane.id, pane.is_open))
   placed = all_panes().filter(pane => original.model.has_place(pane))
   expect listed == placed.map(pane => (pane, original.model.open.has(pane)))
 
-  var layout = original.new_layout(all_panes().reversed())
-  layout.load(save)
+  var restarted = original.restarted_with(all_panes().reversed())
 
   // A load ends "at once". So does adding and removing a spare pane, which changes nothing else.
-  original.layout.add(pane_count, 0, 0)
-  original.layout.remove(pane_count)
-  original.model.remove(pane_count)
-  var restarted = Session { ..original, layout, divider_ids: Map() }
+  original.add(pane_count, Extent { width: 0, height: 0 })
+  original.remove(pane_count)
   for _ in 0..20 {
     restarted.check_frame()
     expect restarted.layout.save() == original.layout.save()
@@ -335,23 +393,18 @@ test "a layout that's loaded answers later requests as the one that was saved do
 }
 
 test "a pane that's left out of a load is as if it had been removed before saving" (seed: u64) {
-  var session = played_session(seed)
+  var original = played_session(seed)
   var rng = random.new(seed)
   kept = all_panes().filter(_ => rng.below(3) > 0)
-  var layout = session.new_layout(kept)
-  layout.load(session.layout.save())
-
+  var restarted = original.restarted_with(kept)
   for pane in all_panes().filter(pane => not kept.has(pane)) {
-    session.layout.remove(pane)
-    session.model.remove(pane)
-    layout.add(pane, session.model.minimums[pane].width, session.model.minimums[pane].height)
+    restarted.add(pane, original.model.minimums[pane])
+    original.remove(pane)
   }
 
-  expect layout.save() == session.layout.save()
-  session.layout = layout
-  session.divider_ids.clear()
-  session.check_frame()
-  session.play(20)
+  expect restarted.layout.save() == original.layout.save()
+  restarted.check_frame()
+  restarted.play(20)
 }
 
 test "switching back to a workspace gives the model's frame, with new dividers" (seed: u64) {
@@ -360,9 +413,7 @@ test "switching back to a workspace gives the model's frame, with new dividers" 
   session.play(20)
   used = session.divider_ids.values()
 
-  session.layout.load(save)
-  session.model.load(saved_model)
-  session.divider_ids.clear()
+  session.load(save, saved_model)
   expect session.layout.save() == save
   session.check_frame()
   session.play(20)
