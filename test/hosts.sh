@@ -39,3 +39,10 @@ fi
 compile demo
 dist/test/demo > dist/test/demo.txt
 diff hosts/c/demo.txt dist/test/demo.txt
+
+# README.md's first example prints just what it shows. This gives the block that follows a line.
+block_after() { sed -n "/^$1/,/^\`\`\`\$/p" README.md | sed '1,/^```/d;$d'; }
+block_after 'Save this program as example.c' > dist/test/example.c
+cc -O2 -Wall -Wextra -Werror dist/test/example.c dist/test/libdock.a -pthread -o dist/test/example
+dist/test/example > dist/test/example.txt
+block_after 'It prints where each pane goes' | diff - dist/test/example.txt
