@@ -10,6 +10,12 @@ import ./body { body_text, number_text, read_body }
 
 pub fn read_old_body(body: [u8]) -> Arrangement? {
   claim if result is some(arrangement) { arrangement.is_possible() }
+  claim if result is some(arrangement) {
+    body.cut_last(':').1 is some(field)
+      and field.to_int() is some(pane)
+      and arrangement.status_of(pane) is :closed
+  }
+
   claim every saved: Arrangement, pane: PaneId {
     if saved.is_possible()
         and saved.status_of(pane) is :closed
