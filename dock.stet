@@ -146,7 +146,7 @@ pub type Layout {
   // Only a close makes a pane count as just closed.
   claim every method except [close] { @just_closed is none or @just_closed == old @just_closed }
 
-  // Every other request always counts. These five say in their own claims when they do.
+  // A request that succeeds counts. These five may not, and their own claims say when they do.
   claim every method except [close, reopen, resize, set_minimum, restore] {
     fails or @just_closed is none
   }
